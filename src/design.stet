@@ -1,0 +1,131 @@
+// A design is a list of trials that keeps to the showing limits. Only this module can change one,
+// so the search is free to try anything.
+import random
+
+// The two faces of a trial, by their positions in the list of faces.
+pub data Pair { left: Size, right: Size }
+
+pub fn Pair.has(self, face: Int) -> Bool { @left == face or @right == face }
+
+pub fn Pair.flipped(self) -> Pair { Pair { left: @right, right: @left } }
+
+// The same for both ways of showing the two faces.
+pub fn Pair.unordered(self) -> Pair {
+  if @left <= @right { self } else { @flipped() }
+}
+
+pub spec fn showings(trials: [Pair], face: Int) -> Int {
+  trials.count(pair => pair.left == face or pair.right == face)
+}
+
+pub type Design {
+  pub readonly trials: List<Pair>,
+  pub readonly limits: List<Size>,
+  shown: List<Int>,
+}
+  claim @shown.size == @limits.size
+  claim every pair in @trials {
+    pair.left != pair.right and pair.left < @limits.size and pair.right < @limits.size
+  }
+  claim every face in 0..@limits.size { @shown[face] == showings(@trials, face) }
+  claim every face in 0..@limits.size { @shown[face] <= @limits[face] }
+
+// The most trials that these limits allow. Each takes two showings, and at least one of those is of
+// a face other than the one with the highest limit.
+pub fn most_trials(limits: [Size]) -> i128 {
+  total = limits.sum(limit => i128(limit))
+  min(total / 2, total - (limits.max() else 0))
+}
+
+// Returns an arbitrary design, which shows the faces about equally often.
+pub fn Design.random(limits: [Size], budget: Size, edit rng: random.Rng) -> Design {
+  require budget <= most_trials(limits)
+  claim result.trials.size == budget and result.limits == limits
+
+  // A face's showings are next to each other, and there are at most `budget` of them. So two that
+  // are `budget` apart are of different faces.
+  faces = spread_showings(limits, budget, edit rng)
+  var design = Design { trials: [], limits, shown: List.filled(limits.size, 0) }
+  for at in 0..budget {
+    invariant design.trials.size == at and design.limits == limits
+
+    design.add(Pair { left: faces[at], right: faces[at + budget] })
+  }
+
+  rng.shuffle(edit design.trials)
+  design
+}
+
+// Lists a face for each of the budget's showings, with each face's showings together.
+fn spread_showings(limits: [Size], budget: Size, edit rng: random.Rng) -> List<Size> {
+  var order = List.filled_by(limits.size, face => Size(face))
+  rng.shuffle(edit order)
+
+  // The faces with low limits go first, so that the others can share what they leave.
+  order.sort_by(face => min(limits[face], budget))
+  var faces = List<Size>()
+  for done, face in order {
+    fair_share = (2 * budget - faces.size).ceil_div(order.size - done)
+    faces.grow_by(min(fair_share, min(limits[face], budget)), face)
+  }
+
+  faces
+}
+
+pub fn Design.has_room(self, face: Size) -> Bool { @shown[face] < @limits[face] }
+
+fn Design.add(edit self, pair: Pair) {
+  require pair.left != pair.right and @has_room(pair.left) and @has_room(pair.right)
+  claim @trials.size == old @trials.size + 1 and @limits == old @limits
+
+  @trials.push(pair)
+  @shown[pair.left] += 1
+  @shown[pair.right] += 1
+}
+
+pub type Exchange =
+  | replace(at: Size, pair: Pair)       // Show another pair in one trial.
+  | trade(at: Size, other: Size, Side)  // Trade the right face of `at` for a face of `other`.
+
+pub type Side = left | right
+
+// What two trials become when the right face of the first is traded for a face of the second.
+pub fn traded(first: Pair, second: Pair, side: Side) -> (Pair, Pair) {
+  match side {
+    :left => (Pair { ..first, right: second.left }, Pair { ..second, left: first.right })
+    :right => (Pair { ..first, right: second.right }, Pair { ..second, right: first.right })
+  }
+}
+
+pub fn Design.allows(self, exchange: Exchange) -> Bool {
+  match exchange {
+    :replace(at, pair) => pair.left != pair.right
+      and (@trials[at].has(pair.left) or @has_room(pair.left))
+      and (@trials[at].has(pair.right) or @has_room(pair.right))
+    :trade(at, other, side) => {
+      (first, second) = traded(@trials[at], @trials[other], side)
+      at != other and first.left != first.right and second.left != second.right
+    }
+  }
+}
+
+// Makes the exchange if it's allowed.
+pub fn Design.exchange(edit self, exchange: Exchange) {
+  claim @trials.size == old @trials.size and @limits == old @limits
+
+  if not @allows(exchange) { return }
+  match exchange {
+    :replace(at, pair) => {
+      @shown[@trials[at].left] -= 1
+      @shown[@trials[at].right] -= 1
+      @trials[at] = pair
+      @shown[pair.left] += 1
+      @shown[pair.right] += 1
+    }
+    :trade(at, other, side) => {
+      (first, second) = traded(@trials[at], @trials[other], side)
+      @trials[at] = first
+      @trials[other] = second
+    }
+  }
+}
