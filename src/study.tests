@@ -1,0 +1,71 @@
+fn faces_mistake(text: [u8]) -> Text {
+  _ = read_faces(text) catch e { return e.message }
+  "no mistake"
+}
+
+fn guesses_mistake(text: Str) -> Text {
+  _ = read_guesses(text, ["a", "b"]) catch e { return e.message }
+  "no mistake"
+}
+
+test "reads a Japanese spreadsheet's export, with its columns in any order" {
+  catalog = read_faces(
+    "\u{feff}しわ,face,max_showings,白髪\r\n0.5,顔1\u{3000},3,-2\r\n1e2,\"b,c\",, 7\r\n,,,\r\n"
+  )
+  expect catalog.features == ["しわ", "白髪"]
+  expect catalog.faces == [
+    Face { name: "顔1", values: [0.5, -2.0], limit: 3 },
+    Face { name: "b,c", values: [100.0, 7.0], limit: none },
+  ]
+}
+
+test "a face's own limit comes before the default" {
+  catalog = read_faces("face,a,max_showings\nx,1,0\ny,2,\nz,3,9")
+  expect catalog.limits(5, 20) == [0, 5, 9]
+  expect catalog.limits(none, 20) == [0, 20, 9]
+}
+
+test "mistakes in the faces are named" {
+  expect faces_mistake("") == "it's empty"
+  expect faces_mistake("face,a") == "there are no faces"
+  expect faces_mistake("name,a\nx,1") == `there's no column named "face"`
+  expect faces_mistake("face,max_showings\nx,1") == "there's no column for a feature"
+  expect faces_mistake("face,a,a\nx,1,2") == `line 1: two columns are named "a"`
+  expect faces_mistake("face,a,\nx,1,2") == "line 1: column 3 has no name"
+  expect faces_mistake("face,a\n\nx,1,2") == "line 3: expected 2 cells, but found 3"
+  expect faces_mistake("face,a\n,1") == "line 2: the face has no name"
+  expect faces_mistake("face,a\n\"x,1") == "a quote isn't closed, on line 2"
+  expect faces_mistake([0x8a, 0xe7]).starts_with("it isn't UTF-8")
+}
+
+test "a value has to be a finite number, and a limit a count" {
+  value = each("", "old", "NaN", "inf", "1e999", "１")
+  expect faces_mistake("face,a\nx,{value}")
+    == "line 2: a should be a number such as -1.5, but is \"{value}\""
+
+  limit = each("-1", "2.5", "many")
+  expect faces_mistake("face,a,max_showings\nx,1,{limit}")
+    == "line 2: max_showings should be empty or a count such as 12, but is \"{limit}\""
+}
+
+test "a face can't be listed twice, however it's spelled" {
+  (first, second) = each(("x", "x"), ("x", "X"), ("が", "か\u{3099}"))
+  expect faces_mistake("face,a\n{first},1\n{second},2")
+    == "line 3: \"{second}\" is already on line 2"
+}
+
+test "guesses are matched to features by name" {
+  expect read_guesses("guess,feature,source\n2,b,pilot\n-1,a,", ["a", "b"]) == [-1.0, 2.0]
+  expect guesses_mistake("feature,guess\na,1")
+    == `"b" has no guess (write 0 if you expect no effect)`
+  expect guesses_mistake("feature,guess\nc,1") == `line 2: the faces have no feature "c"`
+  expect guesses_mistake("feature,guess\na,1\na,2") == `line 3: "a" already has a guess`
+}
+
+test "a damaged file is read or refused, and never causes a panic" (position: u8, new_byte: u8?) {
+  var input = copy "face,a,max_showings\n\"x\",1.5,3\ny,-2,\n".bytes
+  index = Int(position) % input.size
+  if new_byte is some(byte) { input[index] = byte } else { input.truncate(index) }
+  catalog = read_faces(input) catch _ { return }
+  expect catalog.faces.all(face => face.values.size == catalog.features.size)
+}
