@@ -36,7 +36,6 @@ pub fn read_faces(bytes: [u8]) -> Catalog {
   limit_at = sheet.header.find(limit_column)
   features = sheet.header.filter(name => name != name_column and name != limit_column)
   if features.is_empty() { fail Mistake { message: "there's no column for a feature" } }
-  if sheet.rows.is_empty() { fail Mistake { message: "there are no faces" } }
 
   var faces = List<Face>(), first_lines = Map<Text, Int>()
   for row in sheet.rows {
@@ -55,6 +54,10 @@ pub fn read_faces(bytes: [u8]) -> Catalog {
       limit: if limit_at is some(at) { row.limit(at) } else { none },
     })
   }
+
+  // A face that can't be shown mustn't count toward telling the features apart.
+  faces.retain(face => face.limit != 0)
+  if faces.is_empty() { fail Mistake { message: "there are no faces to show" } }
 
   Catalog { features, faces }
 }

@@ -20,14 +20,18 @@ test "reads a Japanese spreadsheet's export, with its columns in any order" {
 }
 
 test "a face's own limit comes before the default" {
-  catalog = read_faces("face,a,max_showings\nx,1,0\ny,2,\nz,3,9")
-  expect catalog.limits(5, 20) == [0, 5, 9]
-  expect catalog.limits(none, 20) == [0, 20, 9]
+  catalog = read_faces("face,a,max_showings\nx,1,1\ny,2,\nz,3,9")
+  expect catalog.limits(5, 20) == [1, 5, 9]
+  expect catalog.limits(none, 20) == [1, 20, 9]
+}
+
+test "a face whose limit is 0 is left out" {
+  expect read_faces("face,a,max_showings\nx,1,0\ny,2,").faces.map(face => face.name) == ["y"]
 }
 
 test "mistakes in the faces are named" {
   expect faces_mistake("") == "it's empty"
-  expect faces_mistake("face,a") == "there are no faces"
+  expect faces_mistake("face,a") == "there are no faces to show"
   expect faces_mistake("name,a\nx,1") == `there's no column named "face"`
   expect faces_mistake("face,max_showings\nx,1") == "there's no column for a feature"
   expect faces_mistake("face,a,a\nx,1,2") == `line 1: two columns are named "a"`
