@@ -11,3 +11,81 @@ pub fn length(vector: [F64]) -> F64 { dot(vector, vector).sqrt() }
 pub inline fn add_scaled(edit target: [F64], factor: F64, source: [F64]) {
   for at, value in source { target[at] += factor * value }
 }
+
+pub inline fn squared_distance(a: [F64], b: [F64]) -> F64 {
+  var total = 0.0
+  for at, value in a {
+    gap = value - b[at]
+    total += gap * gap
+  }
+
+  total
+}
+
+// A matrix counts as singular if a pivot is below this share of its trace. Above that, its inverse
+// is good to about five digits.
+const least_pivot = 1e-10
+
+// A symmetric matrix, of which only the lower triangle is filled in.
+pub type Symmetric { pub readonly size: Size, cells: List<F64> }
+
+pub fn Symmetric.diagonal(size: Size, value: F64) -> Symmetric {
+  var cells = List.filled(size * size, 0.0)
+  for at in 0..size { cells[at * size + at] = value }
+  Symmetric { size, cells }
+}
+
+// Adds `weight` times the outer product of `a - b` with itself.
+pub fn Symmetric.add_difference(edit self, weight: F64, a: [F64], b: [F64]) {
+  for row in 0..@size {
+    factor = weight * (a[row] - b[row])
+    for column in 0..=row {
+      @cells[row * @size + column] += factor * (a[column] - b[column])
+    }
+  }
+}
+
+pub fn Symmetric.trace(self) -> F64 {
+  var total = 0.0
+  for at in 0..@size { total += @cells[at * @size + at] }
+  total
+}
+
+// The lower triangular L for which a matrix is L times its transpose.
+pub type Cholesky { size: Size, cells: List<F64> }
+
+// Returns none if the matrix is singular, or too nearly so to work with.
+pub fn Symmetric.cholesky(self) -> Cholesky? {
+  floor = max(least_pivot * @trace(), F64.smallest_normal())
+  var cells = copy @cells
+  for row in 0..@size {
+    for column in 0..=row {
+      rest = cells[row * @size + column]
+        - dot(cells.chunk(row, @size)[..column], cells.chunk(column, @size))
+      if column < row {
+        cells[row * @size + column] = rest / cells[column * @size + column]
+      } else if rest > floor {
+        cells[row * @size + row] = rest.sqrt()
+      } else {
+        return none
+      }
+    }
+  }
+
+  Cholesky { size: @size, cells }
+}
+
+// The logarithm of the determinant of the matrix that was factored.
+pub fn Cholesky.log_determinant(self) -> F64 {
+  var total = 0.0
+  for at in 0..@size { total += @cells[at * @size + at].ln() }
+  2.0 * total
+}
+
+// Multiplies the vector by the inverse of L. Its squared length is then v' M⁻¹ v.
+pub fn Cholesky.solve(self, edit vector: [F64]) {
+  for at in 0..@size {
+    row = @cells.chunk(at, @size)
+    vector[at] = (vector[at] - dot(vector[..at], row)) / row[at]
+  }
+}

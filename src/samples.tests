@@ -1,4 +1,8 @@
-// Catalogs for the other tests.
+// Studies for the other tests, and a plain version of the statistics to compare with.
+import random
+import ./axes
+import ./design { Pair }
+import ./model { Model }
 import ./study { Catalog, Face }
 
 // The features are named a, b, c and so on, and the faces f0, f1, f2 and so on.
@@ -7,4 +11,65 @@ pub fn catalog_of(rows: [List<F64>]) -> Catalog {
     features: List.filled_by(rows[0].size, at => "{Char(u8('a' + at))}"),
     faces: List.filled_by(rows.size, at => Face { name: "f{at}", values: rows[at], limit: none }),
   }
+}
+
+pub data Sample { rows: List<List<F64>>, guesses: List<F64> }
+
+pub fn Sample.random(face_count: Size, feature_count: Size, seed: Int) -> Sample {
+  var rng = random.new(seed)
+  rows = List.filled_by(face_count, _ => List.filled_by(feature_count, _ => 4.0 * rng.float()))
+  Sample { rows, guesses: List.filled_by(feature_count, _ => 2.0 * rng.float() - 1.0) }
+}
+
+pub fn Sample.model(self) -> Model {
+  catalog = catalog_of(@rows)
+  Model.of(catalog, axes.find_axes(catalog), @guesses) else panic("the guesses are small")
+}
+
+// The information matrix as a textbook gives it, in the features' own units.
+fn Sample.information(self, trials: [Pair]) -> List<List<F64>> {
+  size = @guesses.size
+  var matrix = List.filled(size, List.filled(size, 0.0))
+  for pair in trials {
+    gaps = List.filled_by(size, at => @rows[pair.left][at] - @rows[pair.right][at])
+    p = 1.0 / (1.0 + (-List.filled_by(size, at => gaps[at] * @guesses[at]).sum()).exp())
+    for i in 0..size {
+      for j in 0..size { matrix[i][j] += p * (1.0 - p) * gaps[i] * gaps[j] }
+    }
+  }
+
+  matrix
+}
+
+fn minor(matrix: [List<F64>], row: Size, column: Size) -> List<List<F64>> {
+  (matrix[..row] + matrix[row + 1..]).map(cells => cells[..column] + cells[column + 1..])
+}
+
+fn by_cofactors(matrix: [List<F64>]) -> F64 {
+  if matrix.is_empty() { return 1.0 }
+  var total = 0.0
+  for at, cell in matrix[0] {
+    total += (-1.0).powi(at) * cell * by_cofactors(minor(matrix, 0, at))
+  }
+
+  total
+}
+
+pub fn Sample.determinant(self, trials: [Pair]) -> F64 { by_cofactors(@information(trials)) }
+
+pub fn Sample.standard_errors(self, trials: [Pair]) -> List<F64> {
+  matrix = @information(trials)
+  List.filled_by(
+    matrix.size,
+    at => (by_cofactors(minor(matrix, at, at)) / by_cofactors(matrix)).sqrt(),
+  )
+}
+
+pub fn all_pairs(face_count: Size) -> List<Pair> {
+  var pairs = List<Pair>()
+  for right in 0..face_count {
+    for left in 0..right { pairs.push(Pair { left, right }) }
+  }
+
+  pairs
 }

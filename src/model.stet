@@ -1,0 +1,85 @@
+// The logistic choice model. The left face is called older with probability
+// p = 1 / (1 + exp(-guesses · d)), where d is its features less those of the right face. A trial
+// then adds p (1 - p) d d' to the information matrix.
+import ./axes { Axes }
+import ./design { Pair }
+import ./matrix { Cholesky, Symmetric, dot, length, squared_distance }
+import ./study { Catalog }
+
+pub type Model {
+  pub readonly face_count: Size,
+  pub readonly feature_count: Size,
+  axes: Axes,
+  positions: List<F64>,  // A row for each face, with its position on each axis.
+  weights: List<F64>,    // A row for each face, with p (1 - p) against each other face.
+}
+
+// Returns none if the guesses are so large that they overflow.
+pub fn Model.of(catalog: Catalog, take axes: Axes, guesses: [F64]) -> Model? {
+  apparent_ages = catalog.faces.map(face => dot(guesses, face.values))
+  if not apparent_ages.all(age => age.is_finite()) { return none }
+
+  var positions = List<F64>(), weights = List<F64>()
+  weights.reserve(apparent_ages.size * apparent_ages.size)
+  for face, age in apparent_ages {
+    for axis in axes.axes { positions.push(axis.positions[face]) }
+    for other in apparent_ages { weights.push(uncertainty(age - other)) }
+  }
+
+  Model { face_count: catalog.faces.size, feature_count: guesses.size, axes, positions, weights }
+}
+
+// p (1 - p), in a form that stays accurate when p is close to 1.
+fn uncertainty(log_odds: F64) -> F64 {
+  odds = (-log_odds.abs()).exp()
+  odds / ((1.0 + odds) * (1.0 + odds))
+}
+
+pub inline fn Model.weight(self, pair: Pair) -> F64 {
+  @weights[pair.left * @face_count + pair.right]
+}
+
+// Adds the information from showing a pair this many times, which may be negative or a fraction.
+pub fn Model.add_trials(self, edit information: Symmetric, pair: Pair, count: F64) {
+  information.add_difference(
+    count * @weight(pair),
+    @positions.chunk(pair.left, @feature_count),
+    @positions.chunk(pair.right, @feature_count),
+  )
+}
+
+// The information matrix, on the axes.
+pub fn Model.information(self, trials: [Pair]) -> Symmetric {
+  var information = Symmetric.diagonal(@feature_count, 0.0)
+  for pair in trials { @add_trials(edit information, pair, 1.0) }
+  information
+}
+
+// The standard error of each feature's effect, in the units of its guess.
+pub fn Model.standard_errors(self, information: Cholesky) -> List<F64> {
+  List.filled_by(@feature_count, feature => {
+    var shares = @axes.axes.map(axis => axis.recipe[feature])
+    information.solve(edit shares)
+    length(shares) / @axes.scales[feature]
+  })
+}
+
+// The faces, in the coordinates in which a given information matrix is the identity. Two faces are
+// far apart here if they differ in a way that little is known about.
+pub type View { feature_count: Size, positions: List<F64> }
+
+pub fn Model.view(self, information: Cholesky) -> View {
+  var positions = copy @positions
+  for face in 0..@face_count {
+    information.solve(edit positions[face * @feature_count..(face + 1) * @feature_count])
+  }
+
+  View { feature_count: @feature_count, positions }
+}
+
+pub inline fn View.position(self, face: Size) -> [F64] { @positions.chunk(face, @feature_count) }
+
+// How informative a pair is. One more trial of it multiplies the determinant by 1 plus this.
+pub inline fn Model.worth(self, view: View, pair: Pair) -> F64 {
+  @weight(pair) * squared_distance(view.position(pair.left), view.position(pair.right))
+}
