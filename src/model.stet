@@ -48,11 +48,22 @@ pub fn Model.add_trials(self, edit information: Symmetric, pair: Pair, count: F6
   )
 }
 
-// The information matrix, on the axes.
-pub fn Model.information(self, trials: [Pair]) -> Symmetric {
-  var information = Symmetric.diagonal(@feature_count, 0.0)
+// The information matrix, on the axes, with `ridge` added to its diagonal.
+pub fn Model.information(self, trials: [Pair], ridge: F64 = 0.0) -> Symmetric {
+  var information = Symmetric.diagonal(@feature_count, ridge)
   for pair in trials { @add_trials(edit information, pair, 1.0) }
   information
+}
+
+// The most that any one trial adds to the information matrix's trace.
+pub fn Model.most_information(self) -> F64 {
+  view = View { feature_count: @feature_count, positions: @positions }
+  var most = 0.0
+  for right in 0..@face_count {
+    for left in 0..right { most = max(most, @worth(view, Pair { left, right })) }
+  }
+
+  most
 }
 
 // The standard error of each feature's effect, in the units of its guess.
@@ -78,6 +89,15 @@ pub fn Model.view(self, information: Cholesky) -> View {
 }
 
 pub inline fn View.position(self, face: Size) -> [F64] { @positions.chunk(face, @feature_count) }
+
+// The dot product of two pairs' differences.
+pub fn View.overlap(self, first: Pair, second: Pair) -> F64 {
+  (a, b) = (@position(first.left), @position(first.right))
+  (c, d) = (@position(second.left), @position(second.right))
+  var total = 0.0
+  for at in 0..@feature_count { total += (a[at] - b[at]) * (c[at] - d[at]) }
+  total
+}
 
 // How informative a pair is. One more trial of it multiplies the determinant by 1 plus this.
 pub inline fn Model.worth(self, view: View, pair: Pair) -> F64 {

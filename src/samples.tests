@@ -73,3 +73,30 @@ pub fn all_pairs(face_count: Size) -> List<Pair> {
 
   pairs
 }
+
+// The highest determinant of any design within the limits, found by trying them all.
+pub fn Sample.best_determinant(self, limits: [Size], budget: Size) -> F64 {
+  @best_completion([], all_pairs(limits.size), limits, budget)
+}
+
+fn Sample.best_completion(
+  self,
+  chosen: [Pair],
+  pairs: [Pair],
+  limits: [Size],
+  budget: Size,
+) -> F64 {
+  if chosen.size == budget { return @determinant(chosen) }
+  var best = 0.0
+  for at, pair in pairs {
+    fits = [pair.left, pair.right].all(face => {
+      chosen.count(each => each.left == face or each.right == face) < limits[face]
+    })
+
+    if fits {
+      best = max(best, @best_completion(chosen + [pair], pairs[at..], limits, budget))
+    }
+  }
+
+  best
+}

@@ -1,0 +1,50 @@
+import ./samples { Sample }
+
+fn trials_for(sample: Sample, limits: [Size], budget: Size) -> List<Pair> {
+  (best_design(sample.model(), limits, budget, 1) else panic("a design exists")).trials
+}
+
+test "with one feature, it picks the gap that theory says is best" {
+  // p (1 - p) d² is highest where the log odds are 2.399, and not at the widest gap.
+  sample = Sample { rows: [[0.0], [0.5], [2.9], [4.0], [12.0]], guesses: [1.0] }
+  trials = trials_for(sample, List.filled(5, 10), 10)
+  expect trials.all(pair => pair.unordered() == Pair { left: 1, right: 2 })
+}
+
+test "finds the best of all designs in small studies" {
+  seed = each(0..12)
+  (limits, budget) = each(([4, 4, 4, 4, 4, 4], 4), ([2, 2, 2, 2, 1, 1], 5), ([3, 1, 2, 1, 2, 2], 4))
+  sizes = limits.map(limit => Size(limit))
+  sample = Sample.random(6, 2 + seed % 2, seed)
+  found = sample.determinant(trials_for(sample, sizes, budget))
+  expect (found / sample.best_determinant(sizes, budget)).is_near(1.0, 1e-6)
+}
+
+test "the determinant's ratio matches working it out again" (seed: u16, side: Side) {
+  sample = Sample.random(12, 3, seed)
+  model = sample.model()
+  var rng = random.new(seed)
+  var design = Design.random(List.filled(12, 3), 10, edit rng)
+  standing = Standing.of(model, model.information(design.trials)) else panic("it isn't singular")
+  exchange = each(Exchange.replace(0, Pair { left: 3, right: 4 }), Exchange.trade(0, 1, side))
+  if not design.allows(exchange) { return }
+
+  ratio = determinant_ratio(standing.view, model, changes(design, exchange))
+  before = sample.determinant(design.trials)
+  design.exchange(exchange)
+  expect ratio.is_near(sample.determinant(design.trials) / before, 1e-6)
+}
+
+test "finds the few faces that differ, from a start that measures nothing" {
+  var rows = List.filled(300, List.filled(3, 0.0))
+  for feature in 0..3 { rows[100 * feature][feature] = 1.0 }
+  sample = Sample { rows, guesses: [0.0, 0.0, 0.0] }
+  expect sample.determinant(trials_for(sample, List.filled(300, 1), 3)) > 0.0
+}
+
+test "finds nothing if the limits leave a feature unmeasured" {
+  // With one showing each, only the square's diagonals measure both features.
+  square = Sample { rows: [[0.0, 0.0], [1.0, 0.0], [0.0, 1.0], [1.0, 1.0]], guesses: [0.0, 0.0] }
+  expect best_design(square.model(), [1, 1, 1, 1], 2, 1) is not none
+  expect best_design(square.model(), [2, 2, 0, 0], 2, 1) is none
+}
