@@ -1,0 +1,89 @@
+// Deals a design's trials into sessions, and chooses their order and which face goes on the left.
+// None of that changes the information matrix.
+import random
+import ./design { Design, Pair, showings }
+
+pub data Trial { session: Size, pair: Pair }  // Sessions count from 0.
+
+// Returns the trials in running order, one session after another.
+pub fn arrange(design: Design, session_count: Size, edit rng: random.Rng) -> List<Trial> {
+  require session_count >= 1
+  claim result.size == design.trials.size
+  claim every trial in result { trial.pair.left != trial.pair.right }
+  claim every face in 0..design.limits.size {
+    times_shown(result, face) == showings(design.trials, face)
+  }
+
+  var trials = deal(design.trials, session_count)
+  rng.shuffle(edit trials)
+  trials.sort_by(trial => trial.session)
+  for at, is_flipped in balancing_flips(trials, edit rng) {
+    invariant every face: Int { times_shown(trials, face) == showings(design.trials, face) }
+
+    if is_flipped {
+      trials[at] = Trial { ..trials[at], pair: trials[at].pair.flipped() }
+    }
+  }
+
+  trials
+}
+
+pub spec fn times_shown(trials: [Trial], face: Int) -> Int {
+  trials.count(trial => trial.pair.left == face or trial.pair.right == face)
+}
+
+// Deals the pairs like cards, with each one's repeats together, so that sessions share them evenly.
+fn deal(pairs: [Pair], session_count: Size) -> List<Trial> {
+  require session_count >= 1
+  claim every face: Int { times_shown(result, face) == showings(pairs, face) }
+
+  sorted = pairs.sorted_by(pair => (pair.unordered().left, pair.unordered().right))
+  var trials = List<Trial>()
+  for at, pair in sorted {
+    invariant every face: Int { times_shown(trials, face) == showings(sorted[..at], face) }
+
+    trials.push(Trial { session: at % session_count, pair })
+  }
+
+  trials
+}
+
+// Another trial that shows one of the same faces, and whether it has that face on the same side.
+type Link { trial: Size, is_same_side: Bool }
+
+// Says which trials to flip so that each face's first and second showings are on opposite sides,
+// and its third and fourth, and so on. Then a habit of choosing one side favors no face. A trial
+// has at most one link for each of its faces, so the links form paths and rings that never
+// conflict.
+fn balancing_flips(trials: [Trial], edit rng: random.Rng) -> List<Bool> {
+  links = link_showings(trials)
+  var flips = List.filled(trials.size, false), is_decided = List.filled(trials.size, false)
+  for start in 0..trials.size {
+    var waiting: List<(Size, Bool)> = [(start, rng.chance(0.5))]
+    while waiting.pop() is some((at, is_flipped)) {
+      if is_decided[at] { continue }
+      is_decided[at] = true
+      flips[at] = is_flipped
+      for link in links[at] { waiting.push((link.trial, is_flipped != link.is_same_side)) }
+    }
+  }
+
+  flips
+}
+
+fn link_showings(trials: [Trial]) -> List<List<Link>> {
+  var links = List.filled(trials.size, List<Link>()), unmatched = Map<Size, Size>()
+  for at, trial in trials {
+    for face in [trial.pair.left, trial.pair.right] {
+      if unmatched.swap_remove(face) is some(earlier) {
+        is_same_side = (trials[earlier].pair.left == face) == (trial.pair.left == face)
+        links[at].push(Link { trial: earlier, is_same_side })
+        links[earlier].push(Link { trial: at, is_same_side })
+      } else {
+        unmatched[face] = at
+      }
+    }
+  }
+
+  links
+}
