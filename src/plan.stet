@@ -1,0 +1,66 @@
+// Turns a study into session lists, or says why it can't.
+import random
+import ./axes { Axes, Inseparable, Tangle }
+import ./design { most_trials }
+import ./model { Model }
+import ./search
+import ./sessions { Trial, times_shown }
+import ./study { Catalog }
+
+pub type Count = Size where it >= 1, "should be at least 1"
+
+pub data Request { budget: Count, session_count: Count, default_limit: Count?, seed: Int }
+
+pub data Plan { trials: List<Trial>, standard_errors: List<F64>, near_tangles: List<Tangle> }
+
+pub type Refusal =
+  | inseparable(List<Tangle>)
+  | too_few_trials
+  | too_many_trials(most: i128)
+  | limits_too_tight
+  | guesses_too_large
+
+pub fn make_plan(catalog: Catalog, guesses: [F64], request: Request) -> Plan {
+  claim if succeeds { result.trials.size == request.budget }
+  claim if succeeds {
+    every trial in result.trials { trial.pair.left != trial.pair.right }
+  }
+
+  claim if succeeds {
+    every at, face in catalog.faces {
+      match face.limit {
+        some(limit) => times_shown(result.trials, at) <= limit
+        none => if request.default_limit is some(limit) { times_shown(result.trials, at) <= limit }
+      }
+    }
+  }
+
+  face_axes = axes.find_axes(catalog) catch Inseparable(e) { fail Refusal.inseparable(e.tangles) }
+  limits = catalog.limits(request.default_limit, request.budget)
+  if request.budget < catalog.features.size { fail Refusal.too_few_trials }
+  if request.budget > most_trials(limits) { fail Refusal.too_many_trials(most_trials(limits)) }
+
+  model = Model.of(catalog, face_axes, guesses) else fail Refusal.guesses_too_large
+  design = search.best_design(model, limits, request.budget, request.seed)
+    else fail explain_failure(catalog, face_axes, limits, request)
+  information = model.information(design.trials).cholesky()
+    else panic("the search only returns a design that measures every feature")
+
+  var rng = random.new(request.seed)
+  Plan {
+    trials: sessions.arrange(design, request.session_count, edit rng),
+    standard_errors: model.standard_errors(information),
+    near_tangles: axes.near_tangles(catalog),
+  }
+}
+
+// When no design was found, the guesses are at fault if one can be found without them.
+fn explain_failure(catalog: Catalog, face_axes: Axes, limits: [Size], request: Request) -> Refusal {
+  model = Model.of(catalog, face_axes, List.filled(catalog.features.size, 0.0))
+    else panic("guesses of 0 can't overflow")
+  if search.best_design(model, limits, request.budget, request.seed) is none {
+    :limits_too_tight
+  } else {
+    :guesses_too_large
+  }
+}

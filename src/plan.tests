@@ -1,0 +1,62 @@
+import ./samples { Sample, catalog_of }
+
+fn request_for(budget: Count, default_limit: Count? = none) -> Request {
+  Request { budget, session_count: 2, default_limit, seed: 1 }
+}
+
+const square: List<List<F64>> = [[0.0, 0.0], [1.0, 0.0], [0.0, 1.0], [1.0, 1.0]]
+
+test "the budget has to cover the features, and fit the limits" {
+  expect make_plan(catalog_of(square), [0.0, 0.0], request_for(1)) fails :too_few_trials
+  expect make_plan(catalog_of(square), [0.0, 0.0], request_for(7, 3)) fails :too_many_trials(6)
+  expect make_plan(catalog_of(square), [0.0, 0.0], request_for(6, 3)).trials.size == 6
+}
+
+test "a face with no limit still needs partners" {
+  var catalog = catalog_of(square)
+  for at in 1..4 { catalog.faces[at].limit = 2 }
+  expect make_plan(catalog, [0.0, 0.0], request_for(50)) fails :too_many_trials(6)
+}
+
+test "features that can't be told apart are refused before anything else" {
+  catalog = catalog_of([[1.0, 2.0], [2.0, 4.0], [5.0, 10.0]])
+  expect make_plan(catalog, [1.0, 1.0], request_for(each(1, 3, 99), 2)) fails :inseparable([
+    ["a", "b"],
+  ])
+}
+
+test "guesses that leave no answer in doubt are refused" {
+  guess = each(1e3, 1e308)
+  expect make_plan(
+    catalog_of(square),
+    [guess, 1.7 * guess],
+    request_for(6),
+  ) fails :guesses_too_large
+}
+
+test "large guesses are fine if some pairs are close calls" {
+  catalog = catalog_of([[0.0], [100.0], [200.0], [201.0], [300.0], [400.0], [500.0]])
+  plan = make_plan(catalog, [10.0], request_for(2))
+  expect plan.trials.all(trial => trial.pair.has(2) and trial.pair.has(3))
+}
+
+type Limit = Int where 1 <= it <= 5
+
+test "the errors are those of the lists, and the lists keep the rules" (
+  limits: [Limit; 7],
+  spare: Limit,
+  seed: u16,
+) {
+  sample = Sample.random(7, 2, seed)
+  var catalog = catalog_of(sample.rows)
+  for at, limit in limits { catalog.faces[at].limit = limit }
+  budget = max(limits.sum() / 2 + 1 - spare, 2)
+  plan = make_plan(catalog, sample.guesses, request_for(budget))
+
+  pairs = plan.trials.map(trial => trial.pair)
+  expect pairs.size == budget and pairs.all(pair => pair.left != pair.right)
+  for at, limit in limits { expect pairs.count(pair => pair.has(at)) <= limit }
+  for at, error in sample.standard_errors(pairs) {
+    expect (plan.standard_errors[at] / error).is_near(1.0, 1e-6)
+  }
+}
