@@ -17,7 +17,7 @@ pub type Refusal =
   | inseparable(List<Tangle>)
   | too_few_trials
   | too_many_trials(most: i128)
-  | limits_too_tight
+  | search_failed
   | guesses_too_large
 
 pub fn make_plan(catalog: Catalog, guesses: [F64], request: Request) -> Plan {
@@ -59,7 +59,7 @@ fn explain_failure(catalog: Catalog, face_axes: Axes, limits: [Size], request: R
   model = Model.of(catalog, face_axes, List.filled(catalog.features.size, 0.0))
     else panic("guesses of 0 can't overflow")
   if search.best_design(model, limits, request.budget, request.seed) is none {
-    :limits_too_tight
+    :search_failed
   } else {
     :guesses_too_large
   }

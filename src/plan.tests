@@ -60,3 +60,23 @@ test "the errors are those of the lists, and the lists keep the rules" (
     expect (plan.standard_errors[at] / error).is_near(1.0, 1e-6)
   }
 }
+
+type Level = Int where 0 <= it <= 1
+type Tight = Int where 1 <= it <= 2
+
+// Faces that repeat each other and have few showings are the likeliest to strand the search.
+test "the search never gives up on features that can be told apart" (
+  faces: [([Level; 3], Tight); 7],
+  seed: u8,
+) {
+  var catalog = catalog_of(faces.map(face => face.0.map(level => F64(level))))
+  for at, face in faces { catalog.faces[at].limit = face.1 }
+  plan = make_plan(catalog, [0.5, 0.0, -1.0], Request {
+    ..request_for(3),
+    seed,
+  }) catch :inseparable(_) {
+    return
+  }
+
+  expect plan.trials.size == 3
+}

@@ -1,0 +1,110 @@
+// Everything that the researcher reads: the session lists, the summary and the refusals.
+import csv
+import printf
+import unicode
+import ./axes { Tangle }
+import ./plan { Plan, Refusal, Request }
+import ./study { Catalog }
+
+pub fn session_lists(catalog: Catalog, plan: Plan) -> Text {
+  // The names have to stay exactly as they are, since the experiment finds its pictures by them.
+  var writer = csv.Writer.for_programs(',', line_ending: :lf)
+  writer.write_row(["session", "trial", "left", "right"])
+  for session in plan.trials.chunks_by(trial => trial.session) {
+    for at, trial in session {
+      (left, right) = (catalog.faces[trial.pair.left], catalog.faces[trial.pair.right])
+      writer.write_row(["{trial.session + 1}", "{at + 1}", left.name, right.name])
+    }
+  }
+
+  writer.take_text()
+}
+
+pub fn summary(catalog: Catalog, guesses: [F64], request: Request, plan: Plan) -> Text {
+  var paragraphs: List<Text> = [
+    overview(catalog, request, plan),
+    errors_table(catalog, guesses, plan),
+  ]
+  for tangle in plan.near_tangles {
+    paragraphs.push(
+      "Warning: these faces barely tell {in_words(tangle)} apart, which inflates their errors.\n"
+    )
+  }
+
+  paragraphs.join("\n")
+}
+
+fn overview(catalog: Catalog, request: Request, plan: Plan) -> Text {
+  var shown = Map<Size, Int>()
+  for trial in plan.trials {
+    shown.increment(trial.pair.left)
+    shown.increment(trial.pair.right)
+  }
+
+  most_shown = shown.values().max() else panic("a plan has at least one trial")
+  pair_count = Set.of(plan.trials.map(trial => trial.pair.unordered())).size
+  unicode.format_table(
+    [
+      ["Trials", "{plan.trials.size}"],
+      ["Sessions", "{request.session_count}"],
+      ["Different pairs", "{pair_count}"],
+      ["Faces used", "{shown.size} of {catalog.faces.size}"],
+      ["Most showings of a face", "{most_shown}"],
+    ],
+    [],
+  )
+}
+
+fn errors_table(catalog: Catalog, guesses: [F64], plan: Plan) -> Text {
+  var rows: List<List<Text>> = [["Feature", "Guess", "Standard error"]]
+  for at, feature in catalog.features {
+    rows.push([feature, "{guesses[at]}", printf.format_double(plan.standard_errors[at], 'g', 4)])
+  }
+
+  unicode.format_table(rows, [:left, :right, :right])
+}
+
+pub fn explanation(refusal: Refusal, catalog: Catalog, request: Request) -> Text {
+  features = catalog.features.size.with_noun("feature", "features")
+  match refusal {
+    :inseparable(tangles) => {
+      advice = if catalog.faces.size <= catalog.features.size {
+        "Measuring {features} takes at least {catalog.features.size + 1} faces."
+      } else {
+        "Add faces that vary each feature by itself, or leave out one feature from each line."
+      }
+
+      lines = tangles.map(tangle => "  {describe(tangle)}\n").join("")
+      "these faces can't measure every feature.\n{lines}{advice}"
+    }
+    :too_few_trials => "measuring {features} takes at least {catalog.features.size} trials."
+    :too_many_trials(most) =>
+      "the budget is {request.budget} trials, but the showing limits allow at most {most}."
+    :search_failed => "the search found no pairs within the showing limits that measure every "
+      + "feature. Try another --seed, or raise the limits or the budget."
+    :guesses_too_large => "the guesses make the answers so certain that some effect can't be "
+      + "measured. Check that each is in log odds per unit of its feature."
+  }
+}
+
+fn describe(tangle: Tangle) -> Text {
+  match tangle.size {
+    1 => "{in_words(tangle)} is the same in every face."
+    2 => "{in_words(tangle)} can't be told apart: each follows from the other."
+    else => "{in_words(tangle)} can't be told apart: each follows from the others."
+  }
+}
+
+// As in `"a", "b" and "c"`.
+fn in_words(names: [Text]) -> Text {
+  var words = ""
+  for at, name in names {
+    if at > 0 {
+      words.add(if at == names.size - 1 { " and " } else { ", " })
+    }
+
+    words.add("\"{printf.replace_control_chars(name)}\"")
+  }
+
+  words
+}
