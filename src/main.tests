@@ -39,6 +39,7 @@ test "a square's diagonals are chosen, with the errors that they should have" wi
         Different pairs          2
         Faces used               4 of 4
         Most showings of a face  8
+        D-efficiency             at least 99.9%
 
         Feature  Guess  Standard error
         しわ         0             0.5

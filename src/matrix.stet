@@ -26,6 +26,9 @@ pub inline fn squared_distance(a: [F64], b: [F64]) -> F64 {
 // is good to about five digits.
 const least_pivot = 1e-10
 
+// It also does if a pivot is below this, since sums made with its inverse could overflow.
+const least_invertible = 1e-200
+
 // A symmetric matrix, of which only the lower triangle is filled in.
 pub type Symmetric { pub readonly size: Size, cells: List<F64> }
 
@@ -45,7 +48,11 @@ pub fn Symmetric.add_difference(edit self, weight: F64, a: [F64], b: [F64]) {
   }
 }
 
-pub fn Symmetric.trace(self) -> F64 {
+pub fn Symmetric.scale(edit self, factor: F64) {
+  for edit cell in @cells { cell *= factor }
+}
+
+fn Symmetric.trace(self) -> F64 {
   var total = 0.0
   for at in 0..@size { total += @cells[at * @size + at] }
   total
@@ -56,7 +63,7 @@ pub type Cholesky { size: Size, cells: List<F64> }
 
 // Returns none if the matrix is singular, or too nearly so to work with.
 pub fn Symmetric.cholesky(self) -> Cholesky? {
-  floor = max(least_pivot * @trace(), F64.smallest_normal())
+  floor = max(least_pivot * @trace(), least_invertible)
   var cells = copy @cells
   for row in 0..@size {
     for column in 0..=row {

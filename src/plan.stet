@@ -1,6 +1,7 @@
 // Turns a study into session lists, or says why it can't.
 import random
 import ./axes { Axes, Inseparable, Tangle }
+import ./bound
 import ./design { most_trials }
 import ./model { Model }
 import ./search
@@ -11,7 +12,12 @@ pub type Count = Size where it >= 1, "should be at least 1"
 
 pub data Request { budget: Count, session_count: Count, default_limit: Count?, seed: Int }
 
-pub data Plan { trials: List<Trial>, standard_errors: List<F64>, near_tangles: List<Tangle> }
+pub data Plan {
+  trials: List<Trial>,
+  standard_errors: List<F64>,
+  efficiency_bound: F64,
+  near_tangles: List<Tangle>,
+}
 
 pub type Refusal =
   | inseparable(List<Tangle>)
@@ -50,6 +56,7 @@ pub fn make_plan(catalog: Catalog, guesses: [F64], request: Request) -> Plan {
   Plan {
     trials: sessions.arrange(design, request.session_count, edit rng),
     standard_errors: model.standard_errors(information),
+    efficiency_bound: bound.efficiency_bound(model, design),
     near_tangles: axes.near_tangles(catalog),
   }
 }

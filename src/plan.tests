@@ -80,3 +80,14 @@ test "the search never gives up on features that can be told apart" (
 
   expect plan.trials.size == 3
 }
+
+test "guesses of any size give finite numbers or a refusal" (seed: u16, size: u8) {
+  sample = Sample.random(6, 1 + seed % 3, seed)
+  guesses = sample.guesses.map(guess => guess * 1.04.powi(size))
+  plan = make_plan(catalog_of(sample.rows), guesses, request_for(5, 3)) catch :guesses_too_large {
+    return
+  }
+
+  expect plan.standard_errors.all(error => error.is_finite() and error > 0.0)
+  expect 0.0 <= plan.efficiency_bound < 1.0
+}

@@ -50,9 +50,14 @@ fn overview(catalog: Catalog, request: Request, plan: Plan) -> Text {
       ["Different pairs", "{pair_count}"],
       ["Faces used", "{shown.size} of {catalog.faces.size}"],
       ["Most showings of a face", "{most_shown}"],
+      ["D-efficiency", "at least {percent_rounded_down(plan.efficiency_bound)}"],
     ],
     [],
   )
+}
+
+fn percent_rounded_down(fraction: F64) -> Text {
+  "{((1000.0 * fraction).floor() / 10.0).to_fixed(1)}%"
 }
 
 fn errors_table(catalog: Catalog, guesses: [F64], plan: Plan) -> Text {
@@ -108,3 +113,5 @@ fn in_words(names: [Text]) -> Text {
 
   words
 }
+
+expect percent_rounded_down(0.98799) == "98.7%"

@@ -1,0 +1,154 @@
+// A lower bound on a design's D-efficiency, which is the p-th root of its determinant over that of
+// the best design within the same budget and limits, for p features.
+//
+// Take any positive definite matrix A, and let a pair's worth be measured against it. The geometric
+// mean of eigenvalues is at most their arithmetic mean, so every design's matrix M has
+//
+//     det M <= det A * (the total worth of its trials / p)^p.
+//
+// Now charge any price of 0 or more for showing each face. No design's trials are worth more than
+//
+//     budget * (the highest worth of a pair, less its two prices) + the sum of limit * price.
+//
+// So every A and every list of prices gives a ceiling on the determinant. `Ceiling.of` works that
+// out, and the rest of this module only looks for the A and the prices that make it low.
+import ./design { Design, Pair }
+import ./matrix { Cholesky, Symmetric }
+import ./model { Model }
+
+const rounds = 200
+const sweeps_per_round = 4
+
+// The temperature says how much less than the best pair another may be worth and still get a share
+// of the trials. It's a fraction of an average trial's worth, and falls from round to round.
+const first_temperature = 0.05
+const last_temperature = 1e-4
+
+// A pair that's this many temperatures behind the best would get too small a share to matter.
+const reach = 16.0
+
+// The report has one decimal place, so there's no use in going on after this.
+const high_enough = 0.9991
+
+// This is taken off the bound, to allow for rounding in the worst matrix that can be factored.
+const rounding_allowance = 1e-5
+
+pub fn efficiency_bound(model: Model, design: Design) -> F64 {
+  require design.limits.all(limit => limit >= 1)
+
+  budget = F64(design.trials.size)
+  feature_count = F64(model.feature_count)
+  limits = design.limits.map(limit => F64(min(limit, design.trials.size)))
+
+  var reference = model.information(design.trials), prices = List.filled(limits.size, 0.0)
+  achieved =
+    (reference.cholesky() else panic("the design measures every feature")).log_determinant()
+  var bound = 0.0
+  for round in 0..rounds {
+    temperature =
+      first_temperature * (last_temperature / first_temperature).pow(F64(round) / F64(rounds))
+    softness = temperature * feature_count / budget
+    factor = reference.cholesky() else break
+    ceiling = Ceiling.of(model, factor, prices, limits, budget, reach * softness)
+    bound = max(bound, ((achieved - ceiling.log_determinant) / feature_count).exp())
+    if bound >= high_enough { break }
+
+    // Share out the budget softly among the best pairs, and move toward that design.
+    var shares = ceiling.contenders.map(each => Share {
+      pair: each.pair,
+      trials: ((each.profit - ceiling.top_profit) / softness).exp(),
+    })
+
+    for _ in 0..sweeps_per_round {
+      adjust_prices(edit prices, edit shares, limits, budget, softness)
+    }
+
+    step = 2.0 * temperature  // A longer step would overshoot, as the shares grow more sensitive.
+    reference.scale(1.0 - step)
+    for share in shares {
+      model.add_trials(edit reference, share.pair, step * share.trials)
+    }
+  }
+
+  bound * (1.0 - rounding_allowance)
+}
+
+// A pair's profit is its worth less the prices of its two faces.
+type Contender { pair: Pair, profit: F64 }
+
+type Ceiling {
+  log_determinant: F64,  // No design's is higher.
+  top_profit: F64,
+  contenders: List<Contender>,  // The pairs whose profit is within a margin of the top.
+}
+
+fn Ceiling.of(
+  model: Model,
+  reference: Cholesky,
+  prices: [F64],
+  limits: [F64],
+  budget: F64,
+  margin: F64,
+) -> Ceiling {
+  require prices.all(price => price >= 0.0)
+
+  view = model.view(reference)
+  var top_profit = -F64.infinity(), contenders = List<Contender>()
+  for left in 0..model.face_count {
+    for right in 0..left {
+      pair = Pair { left, right }
+      profit = model.worth(view, pair) - prices[left] - prices[right]
+      top_profit = max(top_profit, profit)
+      if profit >= top_profit - margin { contenders.push(Contender { pair, profit }) }
+    }
+  }
+
+  contenders.retain(each => each.profit >= top_profit - margin)
+  most_worth = budget * top_profit + matrix.dot(limits, prices)
+  feature_count = F64(model.feature_count)
+  Ceiling {
+    log_determinant: reference.log_determinant()
+      + feature_count * (most_worth / feature_count).ln(),
+    top_profit,
+    contenders,
+  }
+}
+
+// How many trials a pair gets, in a design that may have fractions of trials.
+type Share { pair: Pair, trials: F64 }
+
+// Raises the price of each face that the shares show too often, and lowers the others'. The shares
+// respond to the new prices, and are left adding up to the budget. This is Sinkhorn's method.
+fn adjust_prices(
+  edit prices: [F64],
+  edit shares: [Share],
+  limits: [F64],
+  budget: F64,
+  softness: F64,
+) {
+  scale_to(budget, edit shares)
+  var demands = List.filled(prices.size, 0.0)
+  for share in shares {
+    demands[share.pair.left] += share.trials
+    demands[share.pair.right] += share.trials
+  }
+
+  var responses = List<F64>()
+  for face, demand in demands {
+    // Each of a pair's two faces makes half of the correction.
+    rise = max(softness * (0.5 * (demand / limits[face]).ln()).clamp(-2.0, 2.0), -prices[face])
+    prices[face] += rise
+    responses.push((-rise / softness).exp())
+  }
+
+  for edit share in shares {
+    share.trials *= responses[share.pair.left] * responses[share.pair.right]
+  }
+
+  scale_to(budget, edit shares)
+}
+
+fn scale_to(budget: F64, edit shares: [Share]) {
+  factor = budget / shares.sum(share => share.trials)
+  for edit share in shares { share.trials *= factor }
+}

@@ -1,0 +1,46 @@
+import random
+import ./design { most_trials }
+import ./samples { Sample }
+import ./search
+
+type Limit = Int where 1 <= it <= 5
+
+fn searched(model: Model, limits: [Size], budget: Size) -> Design {
+  search.best_design(model, limits, budget, 1) else panic("a design exists")
+}
+
+test "never exceeds the true efficiency, of a good design or a poor one" (
+  few: [Limit; 5],
+  wanted: Limit,
+  seed: u16,
+) {
+  limits = few.map(limit => Size(limit))
+  budget = min(max(wanted, 2), Int(most_trials(limits)))
+  sample = Sample.random(5, 1 + seed % min(budget, 3), seed)
+  model = sample.model()
+  best = sample.best_determinant(limits, budget)
+
+  var rng = random.new(seed)
+  for design in [searched(model, limits, budget), Design.random(limits, budget, edit rng)] {
+    if model.information(design.trials).cholesky() is none { continue }
+    efficiency = (sample.determinant(design.trials) / best).pow(1.0 / F64(model.feature_count))
+    expect 0.0 < efficiency_bound(model, design) <= efficiency
+  }
+}
+
+test "is close to the true efficiency of a poor design" {
+  // A square's sides give a quarter of the determinant that its diagonals do.
+  square = Sample { rows: [[0.0, 0.0], [1.0, 0.0], [0.0, 1.0], [1.0, 1.0]], guesses: [0.0, 0.0] }
+  var design = searched(square.model(), [4, 4, 4, 4], 4)
+  for at, (left, right) in [(0, 1), (2, 3), (0, 2), (1, 3)] {
+    design.exchange(:replace(at, Pair { left, right }))
+  }
+
+  expect 0.499 < efficiency_bound(square.model(), design) <= 0.5
+}
+
+test "a study of a real size is shown to be near the best, however tight its limits" {
+  model = Sample.random(40, 4, 7).model()
+  limit = each(6, 9, 120)
+  expect efficiency_bound(model, searched(model, List.filled(40, Size(limit)), 120)) > 0.98
+}
