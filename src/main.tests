@@ -167,7 +167,8 @@ test "bad input exits with 2, and a failed save with 3" with scenarios {
 
     expect run_command("faces guesses --trials 4 -o none/lists")
       == CommandResult { exit_code: 3, stderr: "facepairs: none/lists: no such file or folder\n" }
-    expect run_command("--help").stdout.contains("usage")
+    help = run_command("--help").stdout
+    expect help.contains("usage") and not help.contains("at least 0")
   })
 }
 

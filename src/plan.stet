@@ -8,7 +8,8 @@ import ./search
 import ./sessions { Trial, times_shown }
 import ./study { Catalog }
 
-pub type Count = Size where it >= 1, "should be at least 1"
+// Any Size but 0. Written as a Size, it would make --help say "at least 0".
+pub type Count = Int where 1 <= it <= 1 << 56, "should be a count of at least 1"
 
 pub data Request { budget: Count, session_count: Count, default_limit: Count?, seed: Int }
 
