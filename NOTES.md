@@ -16,3 +16,20 @@
 5. The standard errors are those of the lists that I was given, in my features' own units.
 6. The efficiency that's reported is never more than the design really has.
 7. A run that's refused or cut short spoils neither my input nor my earlier lists.
+
+## Other rules
+- Features can't be told apart if one is a linear function of others to within about a millionth of
+  its spread, or to within rounding. That includes a feature that never varies, and groups of three
+  or more. Within about 5%, there's a design and a warning.
+- A design is also refused if there are fewer trials than features, if the limits can't fill the
+  budget, or if the guesses make the answers so certain that the information matrix can't be inverted.
+- Sessions differ in length by at most one trial, with the longer ones first, and share each pair's
+  repeats evenly. There can't be more sessions than trials.
+- The order in a session is random, so a face or a pair may come twice in a row.
+- At every point in the lists, each face has been on the left as often as on the right, give or take
+  one. The model has no term for a preference for one side.
+- Two faces' names can't differ only in case or in Unicode composition. Two faces may have the same
+  features. Spaces around a cell, empty rows and extra columns in the guesses are ignored.
+- The lists replace the file that `--out` names. They begin with a byte-order mark if the faces file
+  does, and names are written as given, even if a spreadsheet would take one for a formula.
+- The efficiency is rounded down, so even the best design is reported as "at least 99.9%".
