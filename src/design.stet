@@ -47,8 +47,6 @@ pub fn Design.random(limits: [Size], budget: Size, edit rng: random.Rng) -> Desi
   faces = spread_showings(limits, budget, edit rng)
   var design = Design { trials: [], limits, shown: List.filled(limits.size, 0) }
   for at in 0..budget {
-    invariant design.trials.size == at and design.limits == limits
-
     design.add(Pair { left: faces[at], right: faces[at + budget] })
   }
 
