@@ -78,7 +78,7 @@ also proved that nothing is saved unless a plan was made.
 
 **Only tested:**
 - Reading the files, and writing the plan out as CSV.
-- That every budget that fits the limits gets a design.
+- That a budget is refused as too large only if the limits can't fill it.
 - Which features are named as inseparable, against exact arithmetic.
 - The standard errors, against the textbook's formulas.
 - The search, and that the bound is never above the true efficiency, against trying every design
