@@ -24,6 +24,8 @@
 - A design is also refused if there are fewer trials than features, if the limits can't fill the
   budget, or if the guesses make the answers so certain that the information matrix can't be inverted.
   If the search finds no design for another reason, it says that, and not that none exists.
+- A design is refused, and the feature named, if rounding could move the reported figures by more
+  than a millionth. That takes values of about a billion times the differences that matter.
 - Sessions differ in length by at most one trial, with the longer ones first, and share each pair's
   repeats evenly. There can't be more sessions than trials.
 - The order in a session is random, so a face or a pair may come twice in a row.

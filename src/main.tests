@@ -146,6 +146,13 @@ test "other refusals say what to change" with scenarios {
         + "Check that each is in log odds per unit of its feature."
     )
 
+    write_file("faces", "face,しわ,gray\nann,0,1e13\nbo,1,1e13\ncy,0,10000000000002\n")
+    write_file("guesses", "feature,guess\nしわ,0\ngray,0\n")
+    expect design("--trials 7") == refused(
+      "rounding would spoil the results, since \"gray\" has values far larger than the "
+        + "differences that matter. Check it for a stray value, or subtract a constant from it."
+    )
+
     expect read_file("lists") == "earlier lists"
   })
 }

@@ -75,6 +75,35 @@ pub fn Model.standard_errors(self, information: Cholesky) -> List<F64> {
   })
 }
 
+// For each feature, about how far rounding its values could move the standard errors and the
+// efficiency, as a share of their size. A value is only good to a share of its feature's scale, and
+// that moves both a pair's log odds and its difference.
+pub fn Model.rounding_errors(
+  self,
+  catalog: Catalog,
+  guesses: [F64],
+  information: Cholesky,
+  budget: Size,
+) -> List<F64> {
+  // Any pair may be in the best design, so find the one whose worth is most sensitive to its
+  // difference. A worth below a trial's average hardly matters, and equal faces are rounded alike.
+  view = @view(information)
+  var most = 0.0
+  for left, face in catalog.faces {
+    for right, other in catalog.faces[..left] {
+      pair = Pair { left, right }
+      sensitivity = @weight(pair) / max(@worth(view, pair), 1.0 / F64(budget))
+      if sensitivity > most and face.values != other.values { most = sensitivity }
+    }
+  }
+
+  errors = @standard_errors(information)
+  List.filled_by(@feature_count, feature => {
+    F64.epsilon() * @axes.scales[feature]
+      * (guesses[feature].abs() + 2.0 * most.sqrt() * errors[feature])
+  })
+}
+
 // The faces, in the coordinates in which a given information matrix is the identity. Two faces are
 // far apart here if they differ in a way that little is known about.
 pub type View { feature_count: Size, positions: List<F64> }

@@ -26,6 +26,10 @@ pub type Refusal =
   | too_many_trials(most: i128)
   | search_failed
   | guesses_too_large
+  | lost_to_rounding(feature: Text)
+
+// The bound on the efficiency allows for ten times this, and the errors are printed to four digits.
+const most_rounding_error = 1e-6
 
 pub fn make_plan(catalog: Catalog, guesses: [F64], request: Request) -> Plan {
   claim if succeeds { result.trials.size == request.budget }
@@ -52,6 +56,7 @@ pub fn make_plan(catalog: Catalog, guesses: [F64], request: Request) -> Plan {
     else fail explain_failure(catalog, face_axes, limits, request)
   information = model.information(design.trials).cholesky()
     else panic("the search only returns a design that measures every feature")
+  check_rounding(catalog, model.rounding_errors(catalog, guesses, information, request.budget))
 
   var rng = random.new(request.seed)
   Plan {
@@ -60,6 +65,12 @@ pub fn make_plan(catalog: Catalog, guesses: [F64], request: Request) -> Plan {
     efficiency_bound: bound.efficiency_bound(model, design),
     near_tangles: axes.near_tangles(catalog),
   }
+}
+
+fn check_rounding(catalog: Catalog, errors: [F64]) {
+  if errors.sum() <= most_rounding_error { return }
+  worst = errors.find_max_by(error => error) else panic("there's at least one feature")
+  fail Refusal.lost_to_rounding(catalog.features[worst])
 }
 
 // When no design was found, the guesses are at fault if one can be found without them.

@@ -40,6 +40,42 @@ test "large guesses are fine if some pairs are close calls" {
   expect plan.trials.all(trial => trial.pair.has(2) and trial.pair.has(3))
 }
 
+// Unchecked, a stray 1e16 gave errors that were several times too small, and efficiencies of 200%.
+test "a stray value or an offset gives true figures, or is refused if it's huge" {
+  (power, is_stray) = (each(0..=17), each(true, false))
+  large = 10.0.powi(power)
+  values = [0.25, 1.5, 2.0, 3.75]
+  sample = Sample {
+    rows: if is_stray {
+      [[-100.0 * large]] + values.map(x => [x])
+    } else {
+      values.map(x => [x + large])
+    },
+    guesses: [0.7],
+  }
+
+  plan = make_plan(catalog_of(sample.rows), sample.guesses, request_for(3, 2)) catch _ {
+    expect power >= 8
+    return
+  }
+
+  pairs = plan.trials.map(trial => trial.pair)
+  expect (plan.standard_errors[0] / sample.standard_errors(pairs)[0]).is_near(1.0, 1e-6)
+  best = sample.best_determinant(List.filled(sample.rows.size, 2), 3)
+  expect plan.efficiency_bound <= sample.determinant(pairs) / best
+}
+
+test "a better pair that rounding would hide is a reason to refuse" {
+  // The last two faces make much the best pair, but they're rounded to one position.
+  catalog = catalog_of([[1e17], [0.0], [1.0]])
+  expect make_plan(catalog, [1e-15], request_for(2)) fails :lost_to_rounding("a")
+}
+
+test "huge errors are still reported if they're right, even beside two faces that are alike" {
+  plan = make_plan(catalog_of([[0.0], [0.0], [1.0]]), [100.0], request_for(4))
+  expect (plan.standard_errors[0] / (50.0.exp() / 2.0)).is_near(1.0, 1e-9)
+}
+
 type Limit = Int where 1 <= it <= 5
 
 test "the errors are those of the lists, and the lists keep the rules" (

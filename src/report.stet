@@ -89,6 +89,9 @@ pub fn explanation(refusal: Refusal, catalog: Catalog, request: Request) -> Text
       + "feature. Try another --seed, or raise the limits or the budget."
     :guesses_too_large => "the guesses make the answers so certain that some effect can't be "
       + "measured. Check that each is in log odds per unit of its feature."
+    :lost_to_rounding(feature) => "rounding would spoil the results, since {in_words([feature])} "
+      + "has values far larger than the differences that matter. Check it for a stray value, or "
+      + "subtract a constant from it."
   }
 }
 
