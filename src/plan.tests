@@ -13,8 +13,7 @@ test "the budget has to cover the features, and fit the limits" {
 }
 
 test "a face with no limit still needs partners" {
-  var catalog = catalog_of(square)
-  for at in 1..4 { catalog.faces[at].limit = 2 }
+  catalog = catalog_of(square, [2, 2, 2])
   expect make_plan(catalog, [0.0, 0.0], request_for(50)) fails :too_many_trials(6)
 }
 
@@ -84,8 +83,7 @@ test "the errors are those of the lists, and the lists keep the rules" (
   seed: u16,
 ) {
   sample = Sample.random(7, 2, seed)
-  var catalog = catalog_of(sample.rows)
-  for at, limit in limits { catalog.faces[at].limit = limit }
+  catalog = catalog_of(sample.rows, limits.map(limit => Size(limit)))
   budget = max(limits.sum() / 2 + 1 - spare, 2)
   plan = make_plan(catalog, sample.guesses, request_for(budget))
 
@@ -105,8 +103,8 @@ test "the search never gives up on features that can be told apart" (
   faces: [([Level; 3], Tight); 7],
   seed: u8,
 ) {
-  var catalog = catalog_of(faces.map(face => face.0.map(level => F64(level))))
-  for at, face in faces { catalog.faces[at].limit = face.1 }
+  rows = faces.map(face => face.0.map(level => F64(level)))
+  catalog = catalog_of(rows, faces.map(face => Size(face.1)))
   plan = make_plan(catalog, [0.5, 0.0, -1.0], Request {
     ..request_for(3),
     seed,

@@ -3,14 +3,25 @@ import random
 import ./axes
 import ./design { Pair }
 import ./model { Model }
-import ./study { Catalog, Face }
+import ./study { Catalog }
 
-// The features are named a, b, c and so on, and the faces f0, f1, f2 and so on.
-pub fn catalog_of(rows: [List<F64>]) -> Catalog {
-  Catalog {
-    features: List.filled_by(rows[0].size, at => "{Char(u8('a' + at))}"),
-    faces: List.filled_by(rows.size, at => Face { name: "f{at}", values: rows[at], limit: none }),
+fn feature_name(at: Size) -> Text { "{Char(u8('a' + at))}" }
+
+// The features are named a, b, c and so on, and the faces f0, f1, f2 and so on. The first faces get
+// the `limits`, and the rest have none of their own.
+pub fn faces_file(rows: [List<F64>], limits: [Size] = []) -> Text {
+  features = List.filled_by(rows[0].size, at => feature_name(at))
+  var file = "face,max_showings,{features.join(",")}\n"
+  for at, row in rows {
+    limit = if limits.get(at) is some(own) { "{own}" } else { "" }
+    file.add("f{at},{limit},{row.map(value => "{value}").join(",")}\n")
   }
+
+  file
+}
+
+pub fn catalog_of(rows: [List<F64>], limits: [Size] = []) -> Catalog {
+  study.read_faces(faces_file(rows, limits)) catch e { panic("{e.message}") }
 }
 
 pub data Sample { rows: List<List<F64>>, guesses: List<F64> }

@@ -11,7 +11,10 @@ pub data Face {
   limit: Size?,
 }
 
-pub data Catalog { features: List<Text>, faces: List<Face> }
+pub type Catalog { pub readonly features: List<Text>, pub readonly faces: List<Face> }
+  // The lists know a face only by its name, so two with one name would be one face to a volunteer.
+  claim @faces.all_distinct(face => face.name)
+  claim every face in @faces { face.values.size == @features.size and face.limit != 0 }
 
 // A mistake in an input file, worded for the researcher.
 pub data Mistake { message: Text }
@@ -39,15 +42,20 @@ pub fn read_faces(bytes: [u8]) -> Catalog {
 
   var faces = List<Face>(), first_lines = Map<Text, Int>()
   for row in sheet.rows {
+    invariant faces.all_distinct(face => face.name)
+    invariant every face in faces { first_lines.has(unicode.name_key(face.name)) }
+    invariant every face in faces { face.values.size == features.size }
+
     name = row.cells[name_at]
     if name.is_empty() { fail row.mistake("the face has no name") }
 
     // Two rows for one face would let it be paired with itself, and double its limit.
-    first_line = first_lines.get_or_insert(unicode.name_key(name), row.line)
-    if first_line != row.line {
+    key = unicode.name_key(name)
+    if first_lines.get(key) is some(first_line) {
       fail row.mistake("\"{name}\" is already on line {first_line}")
     }
 
+    first_lines[key] = row.line
     faces.push(Face {
       name,
       values: features.map(feature => row.number(sheet.column(feature), feature)),

@@ -29,6 +29,32 @@ test "a face whose limit is 0 is left out" {
   expect read_faces("face,a,max_showings\nx,1,0\ny,2,").faces.map(face => face.name) == ["y"]
 }
 
+type Limit = Int where 0 <= it <= 3
+
+test "each face keeps its own row's values and limit" (rows: List<(i16, i16, Limit?)>) {
+  var file = "b,max_showings,face,a\n0,,first,0\n"
+  var expected: List<Face> = [Face { name: "first", values: [0.0, 0.0], limit: none }]
+  for at, (a, b, limit) in rows {
+    file.add("{b},{if limit is some(own) { "{own}" } else { "" }},f{at},{a}\n")
+    if limit != 0 {
+      expected.push(Face {
+        name: "f{at}",
+        values: [F64(b), F64(a)],
+        limit: limit.map(n => Size(n)),
+      })
+    }
+  }
+
+  expect read_faces(file).faces == expected
+}
+
+test "a long file is read to its end, and its last face can't repeat its first" {
+  file = "face,a,max_showings\n" + List.filled_by(3000, at => "f{at},{at},{at + 1}\n").join("")
+  expect read_faces(file).faces
+    == List.filled_by(3000, at => Face { name: "f{at}", values: [F64(at)], limit: Size(at + 1) })
+  expect faces_mistake(file + "F0,1,1") == `line 3002: "F0" is already on line 2`
+}
+
 test "mistakes in the faces are named" {
   expect faces_mistake("") == "it's empty"
   expect faces_mistake("face,a") == "there are no faces to show"
