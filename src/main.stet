@@ -29,8 +29,6 @@ table Stage | exit_code: u8 {
 
 type Failure { stage: Stage, message: Text }
 
-const byte_order_mark = "\u{feff}"
-
 fn read_input(file: cli.File, out: cli.File) -> List<u8> {
   {
     if io.is_same_file(file.path(), out.path()) {
@@ -75,9 +73,9 @@ fn run(options: Options) {
   }
 
   // Excel marks its UTF-8 files, and needs the same mark to read Japanese names back.
-  mark = if faces_file.starts_with(byte_order_mark) { byte_order_mark } else { "" }
+  has_mark = faces_file.starts_with(report.byte_order_mark)
   {
-    io.save(options.out.path(), mark + report.session_lists(catalog, chosen))
+    io.save(options.out.path(), report.session_lists(catalog, chosen.trials, has_mark))
     io.with_stdout(add => add(report.summary(catalog, guesses, request, chosen)))
   } catch e {
     fail Failure { stage: :writing, message: e.unquoted() }

@@ -4,20 +4,40 @@ import printf
 import unicode
 import ./axes { Tangle }
 import ./plan { Plan, Refusal, Request }
+import ./rules
+import ./sessions { Trial }
 import ./study { Catalog }
 
-pub fn session_lists(catalog: Catalog, plan: Plan) -> Text {
+pub const byte_order_mark = "\u{feff}"
+
+pub fn session_lists(catalog: Catalog, trials: [Trial], has_mark: Bool) -> Text {
+  claim rules.lists_trials(result, catalog, trials)
+
   // The names have to stay exactly as they are, since the experiment finds its pictures by them.
-  var writer = csv.Writer.for_programs(',', line_ending: :lf)
-  writer.write_row(["session", "trial", "left", "right"])
-  for session in plan.trials.chunks_by(trial => trial.session) {
-    for at, trial in session {
-      (left, right) = (catalog.faces[trial.pair.left], catalog.faces[trial.pair.right])
-      writer.write_row(["{trial.session + 1}", "{at + 1}", left.name, right.name])
-    }
+  var writer = csv.Writer.for_programs(',', line_ending: :lf), number = 0
+  header: List<Text> = ["session", "trial", "left", "right"]
+  spec var table: List<List<Text>> = [header]
+  writer.write_row(header)
+  proof csv.written_table_grows(writer.pending_text(), "", table, 0, writer)
+  for at, trial in trials {
+    invariant not writer.escapes_formulas() and writer.separator_byte() == ','
+    invariant csv.is_written_table(writer.pending_text(), table, ',', false)
+    invariant table.size == at + 1 and table[0] == header
+    invariant every row in table { row.size == 4 }
+    invariant every done in 0..at { rules.is_row_for(table[done + 1], catalog, trials[done]) }
+
+    number = if at > 0 and trials[at - 1].session == trial.session { number + 1 } else { 1 }
+    (left, right) = (catalog.faces[trial.pair.left], catalog.faces[trial.pair.right])
+    row: List<Text> = ["{trial.session + 1}", "{number}", left.name, right.name]
+    spec before = writer.pending_text()
+    writer.write_row(row)
+    spec table += [row]
+    proof csv.written_table_grows(writer.pending_text(), before, table, at + 1, writer)
   }
 
-  writer.take_text()
+  lists = writer.take_text()
+  proof csv.written_table_reads_back(lists, table, ',', false)
+  if has_mark { byte_order_mark + lists } else { lists }
 }
 
 pub fn summary(catalog: Catalog, guesses: [F64], request: Request, plan: Plan) -> Text {
