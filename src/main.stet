@@ -6,7 +6,8 @@ import io
 import printf
 import ./plan { Count, Request }
 import ./report
-import ./study { Mistake }
+import ./rules
+import ./study { Catalog, Mistake }
 
 // Chooses the pairs of faces that measure the features' effects most precisely.
 data Options {
@@ -29,6 +30,40 @@ table Stage | exit_code: u8 {
 
 type Failure { stage: Stage, message: Text }
 
+// What's saved is the plan that was made for this command, and it keeps the rules.
+claim before io.save(_, file, _) {
+  any cli.read<Options>(_, _, _, _, _) returned options {
+    any plan.make_plan(catalog, guesses, request) returned made {
+      is_study_given(options, catalog, guesses)
+        and is_request_given(options, request)
+        and rules.lists_trials(file, catalog, made.trials)
+        and rules.keeps_rules(file, catalog, options.trials, options.max_showings)
+    }
+  }
+}
+
+claim never uses files except [files.read, io.save]
+
+spec fn is_study_given(options: Options, catalog: Catalog, guesses: [F64]) -> Bool {
+  (any study.read_faces(file) returned found {
+    was_read(options.faces, file) and identical(found, catalog)
+  })
+    and any study.read_guesses(file, features) returned found {
+      was_read(options.guesses, file) and features == catalog.features and identical(found, guesses)
+    }
+}
+
+spec fn was_read(file: cli.File, contents: [u8]) -> Bool {
+  any io.read(path, _) returned found { path == file.path() and found == contents }
+}
+
+spec fn is_request_given(options: Options, request: Request) -> Bool {
+  request.budget == options.trials
+    and request.session_count == options.sessions
+    and request.default_limit == options.max_showings
+    and request.seed == options.seed
+}
+
 fn read_input(file: cli.File, out: cli.File) -> List<u8> {
   {
     if io.is_same_file(file.path(), out.path()) {
@@ -49,9 +84,13 @@ fn mistake_in(file: cli.File, mistake: Mistake) -> Failure {
 }
 
 fn run(options: Options) {
-  // Nothing is saved unless there's a plan.
-  claim before io.save(_, _, _) { plan.make_plan returned _ }
-  claim never uses files except [files.read, io.save]
+  // There's only one plan, so the summary that's printed is of the lists that are saved.
+  claim plan.make_plan.calls.size <= 1
+  claim if succeeds {
+    io.save returned _ and any plan.make_plan(catalog, guesses, request) returned made {
+      io.printed() == report.summary(catalog, guesses, request, made)
+    }
+  }
 
   faces_file = read_input(options.faces, options.out)
   catalog = study.read_faces(faces_file) catch e { fail mistake_in(options.faces, e) }
@@ -74,8 +113,10 @@ fn run(options: Options) {
 
   // Excel marks its UTF-8 files, and needs the same mark to read Japanese names back.
   has_mark = faces_file.starts_with(report.byte_order_mark)
+  lists = report.session_lists(catalog, chosen.trials, has_mark)
+  proof rules.rules_carry_over(lists, catalog, chosen.trials, options.max_showings)
   {
-    io.save(options.out.path(), report.session_lists(catalog, chosen.trials, has_mark))
+    io.save(options.out.path(), lists)
     io.with_stdout(add => add(report.summary(catalog, guesses, request, chosen)))
   } catch e {
     fail Failure { stage: :writing, message: e.unquoted() }
