@@ -42,6 +42,17 @@ claim before io.save(_, file, _) {
   }
 }
 
+// Only --out is written, in one atomic step that lasts, and never if it's one of the inputs.
+claim before io.save(path, _, is_durable) {
+  any cli.read<Options>(_, _, _, _, _) returned options {
+    path == options.out.path()
+      and is_durable
+      and not io.save called
+      and io.is_same_file(options.faces.path(), path) returned false
+      and io.is_same_file(options.guesses.path(), path) returned false
+  }
+}
+
 claim never uses files except [files.read, io.save]
 
 spec fn is_study_given(options: Options, catalog: Catalog, guesses: [F64]) -> Bool {
@@ -124,6 +135,9 @@ fn run(options: Options) {
 }
 
 fn main() -> u8 {
+  // A refusal or a mistake in the input leaves every file alone.
+  claim if result == 1 or result == 2 { io.save never called }
+
   options = cli.read<Options>("facepairs") catch e { return cli.report(e) }
   run(options) catch failure {
     io.print_error("facepairs: {failure.message}")
