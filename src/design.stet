@@ -2,6 +2,8 @@
 // so the search is free to try anything.
 import random
 
+part design_proofs
+
 // The two faces of a trial, by their positions in the list of faces.
 pub data Pair { left: Size, right: Size }
 
@@ -39,14 +41,22 @@ pub fn most_trials(limits: [Size]) -> i128 {
 
 // Returns an arbitrary design, which shows the faces about equally often.
 pub fn Design.random(limits: [Size], budget: Size, edit rng: random.Rng) -> Design {
-  require budget <= most_trials(limits)
+  proved require budget <= most_trials(limits)
   claim result.trials.size == budget and result.limits == limits
+  claim never panics
 
   // A face's showings are next to each other, and there are at most `budget` of them. So two that
   // are `budget` apart are of different faces.
   faces = spread_showings(limits, budget, edit rng)
   var design = Design { trials: [], limits, shown: List.filled(limits.size, 0) }
   for at in 0..budget {
+    invariant design.limits == limits and design.trials.size == at
+    invariant every face in 0..limits.size {
+      design.shown[face] == faces[..at].count_of(face) + faces[budget..budget + at].count_of(face)
+    }
+
+    proof two_more_fit(faces, budget, at, faces[at])
+    proof two_more_fit(faces, budget, at, faces[at + budget])
     design.add(Pair { left: faces[at], right: faces[at + budget] })
   }
 
@@ -56,13 +66,34 @@ pub fn Design.random(limits: [Size], budget: Size, edit rng: random.Rng) -> Desi
 
 // Lists a face for each of the budget's showings, with each face's showings together.
 fn spread_showings(limits: [Size], budget: Size, edit rng: random.Rng) -> List<Size> {
+  proved require budget <= most_trials(limits)
+  claim result.size == 2 * budget
+  claim every face in result { face < limits.size }
+  claim every face in 0..limits.size { result.count_of(face) <= limits[face] }
+  claim every at in 0..budget { result[at] != result[at + budget] }
+
   var order = List.filled_by(limits.size, face => Size(face))
+  spec in_turn = order
+  prove in_turn.all_distinct(face => face)
+  proof enough_showings(limits, budget)
+  prove in_turn.map(face => limits.get(face) else 0) == limits
+  prove usable(in_turn, limits, budget) >= 2 * budget
   rng.shuffle(edit order)
 
   // The faces with low limits go first, so that the others can share what they leave.
   order.sort_by(face => min(limits[face], budget))
   var faces = List<Size>()
+  prove order.all_distinct(face => face)
+  prove every face in order { face < limits.size }
+  prove usable(order, limits, budget) >= 2 * budget
   for done, face in order {
+    invariant 0 <= 2 * budget - faces.size <= usable(order[done..], limits, budget)
+    invariant every each in faces { each < limits.size }
+    invariant every later in done..order.size { not faces.has(order[later]) }
+    invariant every each in 0..limits.size { faces.count_of(each) <= limits[each] }
+    invariant every at in 0..faces.size - budget { faces[at] != faces[at + budget] }
+
+    proof rest_can_share(order[done..], limits, budget, 2 * budget - faces.size)
     fair_share = (2 * budget - faces.size).ceil_div(order.size - done)
     faces.grow_by(min(fair_share, min(limits[face], budget)), face)
   }
@@ -73,7 +104,8 @@ fn spread_showings(limits: [Size], budget: Size, edit rng: random.Rng) -> List<S
 pub fn Design.has_room(self, face: Size) -> Bool { @shown[face] < @limits[face] }
 
 fn Design.add(edit self, pair: Pair) {
-  require pair.left != pair.right and @has_room(pair.left) and @has_room(pair.right)
+  proved require pair.left != pair.right and pair.left < @limits.size and pair.right < @limits.size
+  proved require @has_room(pair.left) and @has_room(pair.right)
   claim @trials.size == old @trials.size + 1 and @limits == old @limits
 
   @trials.push(pair)

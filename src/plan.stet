@@ -75,6 +75,8 @@ fn check_rounding(catalog: Catalog, errors: [F64]) {
 
 // When no design was found, the guesses are at fault if one can be found without them.
 fn explain_failure(catalog: Catalog, face_axes: Axes, limits: [Size], request: Request) -> Refusal {
+  proved require request.budget <= most_trials(limits)
+
   model = Model.of(catalog, face_axes, List.filled(catalog.features.size, 0.0))
     else panic("guesses of 0 can't overflow")
   if search.best_design(model, limits, request.budget, request.seed) is none {

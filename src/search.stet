@@ -17,7 +17,7 @@ const least_traders = 200
 
 // Returns the best design found, or none if every one leaves some mix of features unmeasured.
 pub fn best_design(model: Model, limits: [Size], budget: Size, seed: Int) -> Design? {
-  require budget <= most_trials(limits)
+  proved require budget <= most_trials(limits)
   claim if result is some(best) { best.trials.size == budget and best.limits == limits }
 
   // Small studies have the worst local optima, and can afford the most starts.
