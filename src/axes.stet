@@ -23,16 +23,28 @@ pub data Axis {
 pub data Axes { axes: List<Axis>, scales: List<F64> }
 
 pub fn find_axes(catalog: Catalog) -> Axes {
+  // Either every feature adds an axis that the others don't give, or some are named.
+  claim if succeeds { result.axes.size == catalog.features.size }
+  claim if fails Inseparable(found) {
+    found.tangles.size > 0 and are_groups_of(found.tangles, catalog.features)
+  }
+
   columns = Columns.of(catalog, same_within)
-  tangles = columns.tangles(catalog.features)
+  (axes, tangles) = columns.separate(catalog.features)
   if not tangles.is_empty() { fail Inseparable { tangles } }
 
-  Axes { axes: columns.axes(columns.all()), scales: columns.scales }
+  Axes { axes, scales: columns.scales }
+}
+
+pub spec fn are_groups_of(tangles: [Tangle], features: [Text]) -> Bool {
+  every tangle in tangles {
+    tangle.size > 0 and every name in tangle { features.has(name) }
+  }
 }
 
 // The features that can be told apart only poorly, such as a length in two units, each rounded.
 pub fn near_tangles(catalog: Catalog) -> List<Tangle> {
-  Columns.of(catalog, close_within).tangles(catalog.features)
+  Columns.of(catalog, close_within).separate(catalog.features).1
 }
 
 // For each feature, its values divided by its scale and centered, and how much of that is noise.
@@ -87,8 +99,10 @@ fn Columns.axes(self, features: [Size]) -> List<Axis> {
   axes
 }
 
-// Returns a tangle for each feature that follows from those before it.
-fn Columns.tangles(self, names: [Text]) -> List<Tangle> {
+// Returns a tangle for each feature that follows from those before it, and an axis for each other.
+fn Columns.separate(self, names: [Text]) -> (List<Axis>, List<Tangle>) {
+  claim result.0.size + result.1.size == @values.size and are_groups_of(result.1, names)
+
   var kept = List<Size>(), axes = List<Axis>(), tangles = List<Tangle>()
   for feature in @all() {
     if @new_axis(feature, axes) is some(axis) {
@@ -99,7 +113,7 @@ fn Columns.tangles(self, names: [Text]) -> List<Tangle> {
     }
   }
 
-  tangles
+  (axes, tangles)
 }
 
 // Leaves out each of `others` that the feature still follows without, so that none is blamed

@@ -1,3 +1,4 @@
+import arrays
 import ./samples { catalog_of }
 
 fn tangles_of(rows: [List<F64>]) -> List<Text> {
@@ -35,6 +36,37 @@ test "a rounded copy is told apart, but only poorly" {
     [1.0, 2.5, 3.0, 7.0, 4.0].map(cm => [cm, (cm - 4.0).abs(), (cm / 2.54).round_to(2)])
   expect tangles_of(rows).is_empty()
   expect near_tangles(catalog_of(rows)) == [["a", "c"]]
+}
+
+// Eight faces, in which one feature misses being a mix of the others by this share of its spread.
+// `group` is how many features that involves, and `turn` moves them among the columns.
+fn nearly_tangled(miss: F64, group: Size, turn: Size) -> (List<List<F64>>, Tangle) {
+  rows = List.filled_by(8, face => {
+    [x, y, z] = arrays.map([1, 2, 4], bit => if (face & bit) == 0 { -1.0 } else { 1.0 })
+    mix = if group == 2 { x } else { (x + y) / 2.0.sqrt() }
+    values = [30.0 * x + 500.0, 0.02 * y, 7.0 * (mix + miss * z) - 4.0]
+    List.filled_by(3, at => values[(at + turn) % 3])
+  })
+
+  names: List<Text> = ["a", "b", "c"]
+  (rows, names.filter(name => group == 3 or name != names[(4 - turn) % 3]))
+}
+
+test "features can't be told apart within a millionth of their spread, and can beyond it" {
+  (group, turn) = (each(2, 3), each(0..3))
+  for miss in [1e-9, 1e-6] {
+    (rows, tangle) = nearly_tangled(miss, group, turn)
+    expect tangles_of(rows) == [tangle.join(" ")]
+  }
+
+  expect tangles_of(nearly_tangled(2e-6, group, turn).0).is_empty()
+}
+
+test "there's a warning within 5% of their spread, and none at 10%" {
+  (group, turn) = (each(2, 3), each(0..3))
+  (rows, tangle) = nearly_tangled(0.05, group, turn)
+  expect near_tangles(catalog_of(rows)) == [tangle]
+  expect near_tangles(catalog_of(nearly_tangled(0.1, group, turn).0)).is_empty()
 }
 
 type Level = Int where -1 <= it <= 1

@@ -125,6 +125,20 @@ test "a face that may not be shown doesn't tell features apart" with scenarios {
   })
 }
 
+test "a copy to seven digits is refused, and one to four gets a design" with scenarios {
+  with_tool(() => {
+    write_file("faces", "face,しわ,gray\nann,0,0\nbo,1,0.3937008\ncy,2,0.7874016\ndi,7,2.755906\n")
+    expect design("--trials 20") == refused("""
+      these faces can't measure every feature.
+        "しわ" and "gray" can't be told apart: each follows from the other.
+      Add faces that vary each feature by itself, or leave out one feature from each line.
+      """)
+
+    write_file("faces", "face,しわ,gray\nann,0,0\nbo,1,0.3937\ncy,2,0.7874\ndi,7,2.756\n")
+    expect design("--trials 20").exit_code == 0
+  })
+}
+
 test "features that are nearly the same get a warning" with scenarios {
   with_tool(() => {
     write_file("faces", "face,しわ,gray\nann,0,0\nbo,1,0.39\ncy,2,0.79\n")

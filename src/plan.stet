@@ -46,6 +46,10 @@ pub fn make_plan(catalog: Catalog, guesses: [F64], request: Request) -> Plan {
     }
   }
 
+  // There's a plan only if the features can be told apart. If they can't, the refusal names them.
+  claim if succeeds { axes.find_axes(catalog) returned _ }
+  claim every axes.find_axes(_) failed found { fails Refusal.inseparable(found.tangles) }
+
   face_axes = axes.find_axes(catalog) catch Inseparable(e) { fail Refusal.inseparable(e.tangles) }
   limits = catalog.limits(request.default_limit, request.budget)
   if request.budget < catalog.features.size { fail Refusal.too_few_trials }
