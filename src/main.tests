@@ -3,6 +3,8 @@ import server/scenarios {
   CommandResult, check_all_or_nothing, check_concurrent, read_file, read_file_bytes, run_command,
   start_command, write_file,
 }
+import ./design { Pair }
+import ./samples { Sample, faces_file }
 
 // Runs a test's commands on a machine with four faces at the corners of a square.
 fn with_tool(scene: fn()) {
@@ -69,6 +71,89 @@ test "the saved lists keep to each face's own limit, and to the default" with sc
     expect rows.size == 8 and rows.all(row => row[2] != row[3])
     expect ["x", "ann", "bo", "cy", "di"].map(name => rows.count(row => row.has(name)))
       == [0, 1, 4, 7, 4]
+  })
+}
+
+// What a researcher gets from a run, read back from the saved file and the printed text.
+type Outcome { pairs: List<Pair>, efficiency: F64, errors: List<F64> }
+
+fn outcome_of(sample: Sample, limits: [Size], options: Str) -> Outcome {
+  write_file("faces", faces_file(sample.rows, limits))
+  write_file("guesses", sample.guesses_file())
+  result = design(options)
+  expect result.exit_code == 0
+  lines = result.stdout.lines()
+  Outcome {
+    pairs: saved_rows()[1..].map(row => Pair { left: face_at(row[2]), right: face_at(row[3]) }),
+    efficiency: last_number(lines[5].trim_suffix("%")) / 100.0,
+    errors: lines[8..8 + sample.guesses.size].map(line => last_number(line)),
+  }
+}
+
+fn face_at(name: Str) -> Size {
+  Size(name.trim_prefix("f").to_int() else panic("it's numbered"))
+}
+
+fn last_number(line: Str) -> F64 { line.words().last()?.to_float() else panic("it's a number") }
+
+fn expect_true_to_lists(outcome: Outcome, sample: Sample, limits: [Size], budget: Size) {
+  expect outcome.pairs.size == budget and outcome.pairs.all(pair => pair.left != pair.right)
+  for face, limit in limits { expect outcome.pairs.count(pair => pair.has(face)) <= limit }
+  for at, error in sample.standard_errors(outcome.pairs) {
+    expect (outcome.errors[at] / error).is_near(1.0, 5.1e-4)  // Four digits are printed.
+  }
+}
+
+type Limit = Int where 2 <= it <= 4
+type Budget = Int where 3 <= it <= 5
+
+test "the printed figures are true of the saved lists" (few: [Limit; 5], budget: Budget, seed: u16)
+    with scenarios {
+  limits = few.map(limit => Size(limit))
+  sample = Sample.random(5, 1 + seed % 2, seed)
+  with_tool(() => {
+    outcome = outcome_of(sample, limits, "--trials {budget} --sessions 2 --seed {seed}")
+    expect_true_to_lists(outcome, sample, limits, budget)
+    ratio = sample.determinant(outcome.pairs) / sample.best_determinant(limits, budget)
+    expect 0.0 < outcome.efficiency <= ratio.pow(1.0 / F64(sample.guesses.size))
+  })
+}
+
+test "so they are of long sessions, and of features in very different units" with scenarios {
+  plain = Sample.random(6, 3, 1)
+  sample = Sample {
+    rows: plain.rows.map(row => [1e-4 * row[0], row[1] + 50.0, 3e5 * row[2]]),
+    guesses: [plain.guesses[0] / 1e-4, plain.guesses[1], plain.guesses[2] / 3e5],
+  }
+
+  limits = List.filled(6, Size(500))
+  with_tool(() => {
+    outcome = outcome_of(sample, limits, "--trials 1201 --sessions 2")
+    expect_true_to_lists(outcome, sample, limits, 1201)
+  })
+}
+
+// The bound compares a design with the best one that may split trials. That gives each of a
+// square's diagonals half of n trials. If n is odd, whole trials get the square root of 1 - 1/n² of
+// that.
+test "the printed efficiency is the bound that theory gives, rounded down" with scenarios {
+  (budget, percent) = each((3, "94.2"), (5, "97.9"), (7, "98.9"))
+  with_tool(() => {
+    expect design("--trials {budget}").stdout.lines()[5]
+      == "D-efficiency             at least {percent}%"
+  })
+}
+
+// In the small studies above, the search finds the best design, so no figure could be too high.
+test "where another seed does better, the printed efficiency allows for it" with scenarios {
+  sample = Sample.random(60, 7, 2)
+  with_tool(() => {
+    outcomes =
+      [1, 2, 3].map(seed => outcome_of(sample, [], "--trials 8 --max-showings 1 --seed {seed}"))
+    scores = outcomes.map(outcome => sample.determinant(outcome.pairs).pow(1.0 / 7.0))
+    best = scores.max() else panic("there are three")
+    expect scores.any(score => score < 0.998 * best)  // If not, find a harder study.
+    for at, outcome in outcomes { expect outcome.efficiency <= scores[at] / best }
   })
 }
 

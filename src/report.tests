@@ -11,3 +11,21 @@ test "long sessions are written to their ends, and each is numbered from 1" {
   expect session_lists(catalog_of([[0.0], [1.0], [2.0]]), trials, has_mark: false)
     == "session,trial,left,right\n" + rows.join("")
 }
+
+test "the summary never rounds the efficiency up, nor down by more than a tenth" (part: u16) {
+  (catalog, request) = (
+    catalog_of([[0.0], [1.0]]),
+    Request { budget: 1, session_count: 1, default_limit: none, seed: 1 },
+  )
+
+  plan = Plan {
+    trials: [Trial { session: 0, pair: Pair { left: 0, right: 1 } }],
+    standard_errors: [2.0],
+    efficiency_bound: F64(part) / 65536.0,
+    near_tangles: [],
+  }
+
+  tenths = 1000 * Int(part) / 65536
+  expect summary(catalog, [0.0], request, plan).lines()[5]
+    == "D-efficiency             at least {tenths / 10}.{tenths % 10}%"
+}

@@ -32,6 +32,12 @@ pub fn Sample.random(face_count: Size, feature_count: Size, seed: Int) -> Sample
   Sample { rows, guesses: List.filled_by(feature_count, _ => 2.0 * rng.float() - 1.0) }
 }
 
+pub fn Sample.guesses_file(self) -> Text {
+  var file = "feature,guess\n"
+  for at, guess in @guesses { file.add("{feature_name(at)},{guess}\n") }
+  file
+}
+
 pub fn Sample.model(self) -> Model {
   catalog = catalog_of(@rows)
   Model.of(catalog, axes.find_axes(catalog), @guesses) else panic("the guesses are small")
