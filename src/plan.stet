@@ -50,6 +50,19 @@ pub fn make_plan(catalog: Catalog, guesses: [F64], request: Request) -> Plan {
   claim if succeeds { axes.find_axes(catalog) returned _ }
   claim every axes.find_axes(_) failed found { fails Refusal.inseparable(found.tangles) }
 
+  // The figures are worked out for these very trials, guesses and limits, and are passed on as they
+  // are. What the arithmetic gives is only tested.
+  claim if succeeds {
+    any bound.efficiency_bound(model, design) returned efficiency {
+      is_model_of(model, catalog, guesses)
+        and sessions.has_same_pairs(result.trials, design.trials)
+        and design.limits == catalog.limits(request.default_limit, request.budget)
+        and identical(result.efficiency_bound, efficiency)
+        and model.information(design.trials).cholesky() is some(information)
+        and identical(result.standard_errors, model.standard_errors(information))
+    }
+  }
+
   face_axes = axes.find_axes(catalog) catch Inseparable(e) { fail Refusal.inseparable(e.tangles) }
   limits = catalog.limits(request.default_limit, request.budget)
   if request.budget < catalog.features.size { fail Refusal.too_few_trials }
@@ -68,6 +81,12 @@ pub fn make_plan(catalog: Catalog, guesses: [F64], request: Request) -> Plan {
     standard_errors: model.standard_errors(information),
     efficiency_bound: bound.efficiency_bound(model, design),
     near_tangles: axes.near_tangles(catalog),
+  }
+}
+
+spec fn is_model_of(model: Model, catalog: Catalog, guesses: [F64]) -> Bool {
+  any Model.of(faces, _, effects) returned some(made) {
+    identical(faces, catalog) and identical(effects, guesses) and identical(made, model)
   }
 }
 

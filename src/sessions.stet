@@ -14,11 +14,14 @@ pub fn arrange(design: Design, session_count: Size, edit rng: random.Rng) -> Lis
     times_shown(result, face) == showings(design.trials, face)
   }
 
+  claim has_same_pairs(result, design.trials)
+
   var trials = deal(design.trials, session_count)
   rng.shuffle(edit trials)
   trials.sort_by(trial => trial.session)
   for at, is_flipped in balancing_flips(trials, edit rng) {
     invariant every face: Int { times_shown(trials, face) == showings(design.trials, face) }
+    invariant has_same_pairs(trials, design.trials)
 
     if is_flipped {
       trials[at] = Trial { ..trials[at], pair: trials[at].pair.flipped() }
@@ -32,15 +35,29 @@ pub spec fn times_shown(trials: [Trial], face: Int) -> Int {
   trials.count(trial => trial.pair.left == face or trial.pair.right == face)
 }
 
+// Each two faces meet as often in both, whichever is on the left.
+pub spec fn has_same_pairs(trials: [Trial], pairs: [Pair]) -> Bool {
+  every wanted: Pair {
+    trials.count(trial => is_either_way(trial.pair, wanted))
+      == pairs.count(pair => is_either_way(pair, wanted))
+  }
+}
+
+spec fn is_either_way(a: Pair, b: Pair) -> Bool {
+  a == b or (a.left == b.right and a.right == b.left)
+}
+
 // Deals the pairs like cards, with each one's repeats together, so that sessions share them evenly.
 fn deal(pairs: [Pair], session_count: Size) -> List<Trial> {
   require session_count >= 1
   claim every face: Int { times_shown(result, face) == showings(pairs, face) }
+  claim has_same_pairs(result, pairs)
 
   sorted = pairs.sorted_by(pair => (pair.unordered().left, pair.unordered().right))
   var trials = List<Trial>()
   for at, pair in sorted {
     invariant every face: Int { times_shown(trials, face) == showings(sorted[..at], face) }
+    invariant has_same_pairs(trials, sorted[..at])
 
     trials.push(Trial { session: at % session_count, pair })
   }
