@@ -25,7 +25,7 @@ pub type Design {
   pub readonly limits: List<Size>,
   shown: List<Int>,
 }
-  claim @shown.size == @limits.size
+  claim @shown.size == @limits.size and @shown.sum() == 2 * @trials.size
   claim every pair in @trials {
     pair.left != pair.right and pair.left < @limits.size and pair.right < @limits.size
   }

@@ -1,4 +1,4 @@
-// Why every budget up to `most_trials` can be filled.
+// Why every budget up to `most_trials` can be filled, and no larger one can.
 part of design
 
 // How many showings these faces could have, given that none is shown twice in a trial.
@@ -51,4 +51,22 @@ proof fn two_more_fit(faces: [Size], budget: Size, at: Int, face: Size) {
       + faces[at + 1..budget]
       + faces[budget..budget + at + 1]
       + faces[budget + at + 1..]
+}
+
+pub proof fn no_design_is_longer(design: Design) {
+  claim design.trials.size <= most_trials(design.limits)
+
+  prove every face in 0..design.limits.size {
+    design.shown.sum() - design.shown[face] <= design.limits.sum() - design.limits[face]
+      and design.shown[face] <= design.trials.size
+  } by {
+    sum_within(design.shown.without(face), design.limits.without(face))
+  }
+
+  sum_within(design.shown, design.limits)
+}
+
+proof fn sum_within(shown: [Int], limits: [Size]) {
+  require shown.size == limits.size and every face, count in shown { count <= limits[face] }
+  claim shown.sum() <= limits.sum()
 }

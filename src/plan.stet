@@ -2,7 +2,7 @@
 import random
 import ./axes { Axes, Inseparable, Tangle }
 import ./bound
-import ./design { most_trials }
+import ./design { Design, most_trials, no_design_is_longer }
 import ./model { Model }
 import ./search
 import ./sessions { Trial, times_shown }
@@ -50,6 +50,15 @@ pub fn make_plan(catalog: Catalog, guesses: [F64], request: Request) -> Plan {
   claim if succeeds { axes.find_axes(catalog) returned _ }
   claim every axes.find_axes(_) failed found { fails Refusal.inseparable(found.tangles) }
 
+  // A budget is called too large only if no design has that many trials.
+  claim if fails Refusal.too_many_trials(most) {
+    most < request.budget and every design: Design {
+      if design.limits == catalog.limits(request.default_limit, request.budget) {
+        design.trials.size <= most
+      }
+    }
+  }
+
   // The figures are worked out for these very trials, guesses and limits, and are passed on as they
   // are. What the arithmetic gives is only tested.
   claim if succeeds {
@@ -66,6 +75,10 @@ pub fn make_plan(catalog: Catalog, guesses: [F64], request: Request) -> Plan {
   face_axes = axes.find_axes(catalog) catch Inseparable(e) { fail Refusal.inseparable(e.tangles) }
   limits = catalog.limits(request.default_limit, request.budget)
   if request.budget < catalog.features.size { fail Refusal.too_few_trials }
+  prove every design: Design { design.trials.size <= most_trials(design.limits) } by {
+    no_design_is_longer(design)
+  }
+
   if request.budget > most_trials(limits) { fail Refusal.too_many_trials(most_trials(limits)) }
 
   model = Model.of(catalog, face_axes, guesses) else fail Refusal.guesses_too_large
