@@ -73,11 +73,14 @@ fn spread_showings(limits: [Size], budget: Size, edit rng: random.Rng) -> List<S
   claim every at in 0..budget { result[at] != result[at + budget] }
 
   var order = List.filled_by(limits.size, face => Size(face))
+
+  // The faces have enough showings between them, in whatever order they come.
   spec in_turn = order
   prove in_turn.all_distinct(face => face)
   proof enough_showings(limits, budget)
   prove in_turn.map(face => limits.get(face) else 0) == limits
   prove usable(in_turn, limits, budget) >= 2 * budget
+
   rng.shuffle(edit order)
 
   // The faces with low limits go first, so that the others can share what they leave.
@@ -87,6 +90,7 @@ fn spread_showings(limits: [Size], budget: Size, edit rng: random.Rng) -> List<S
   prove every face in order { face < limits.size }
   prove usable(order, limits, budget) >= 2 * budget
   for done, face in order {
+    // The faces that are left can cover the showings that are still needed.
     invariant 0 <= 2 * budget - faces.size <= usable(order[done..], limits, budget)
     invariant every each in faces { each < limits.size }
     invariant every later in done..order.size { not faces.has(order[later]) }

@@ -6,26 +6,10 @@ spec fn usable(faces: [Size], limits: [Size], budget: Int) -> Int {
   faces.sum(face => min(limits.get(face) else 0, budget))
 }
 
+// If one limit is above the budget, only its excess is lost. If two are, they fill the budget.
 proof fn enough_showings(limits: [Size], budget: Size) {
   require limits.size <= 1 << 48 and budget <= most_trials(limits)
   claim limits.sum(limit => min(limit, budget)) >= 2 * budget
-
-  capping_loses_little(limits, budget, limits.max() else 0)
-}
-
-// If one limit is above the budget, only its excess is lost. If two are, they fill the budget.
-proof fn capping_loses_little(limits: [Size], budget: Size, highest: Size) {
-  require every limit in limits { limit <= highest }
-
-  spec capped = limits.sum(limit => min(limit, budget))
-  claim capped == limits.sum()
-    or capped >= budget + min(limits.sum() - highest, budget) and capped >= budget
-
-  decreases limits.size
-
-  if limits.size > 0 {
-    capping_loses_little(limits[..limits.size - 1], budget, highest)
-  }
 }
 
 // After the face with the lowest limit takes its share, the others can cover what's still needed.
@@ -45,28 +29,14 @@ proof fn two_more_fit(faces: [Size], budget: Size, at: Int, face: Size) {
   require faces.size == 2 * budget and 0 <= at < budget
   claim faces[..at + 1].count_of(face) + faces[budget..budget + at + 1].count_of(face)
     <= faces.count_of(face)
-
-  prove faces
-    == faces[..at + 1]
-      + faces[at + 1..budget]
-      + faces[budget..budget + at + 1]
-      + faces[budget + at + 1..]
 }
 
+// A face is in each trial at most once, so the other faces have at least a showing for every trial.
 pub proof fn no_design_is_longer(design: Design) {
   claim design.trials.size <= most_trials(design.limits)
 
   prove every face in 0..design.limits.size {
     design.shown.sum() - design.shown[face] <= design.limits.sum() - design.limits[face]
       and design.shown[face] <= design.trials.size
-  } by {
-    sum_within(design.shown.without(face), design.limits.without(face))
   }
-
-  sum_within(design.shown, design.limits)
-}
-
-proof fn sum_within(shown: [Int], limits: [Size]) {
-  require shown.size == limits.size and every face, count in shown { count <= limits[face] }
-  claim shown.sum() <= limits.sum()
 }

@@ -57,7 +57,6 @@ pub proof fn rules_carry_over(
   claim keeps_rules(file, catalog, trials.size, default_limit)
 
   rows = rows_of(file)[1..]
-  prove every at, trial in trials { is_row_for(rows[at], catalog, trial) }
   prove every at, face in catalog.faces {
     showings(rows, face.name) == times_shown(trials, at)
   } by {

@@ -20,6 +20,7 @@ pub fn arrange(design: Design, session_count: Size, edit rng: random.Rng) -> Lis
   rng.shuffle(edit trials)
   trials.sort_by(trial => trial.session)
   for at, is_flipped in balancing_flips(trials, edit rng) {
+    // A flip changes neither who is shown nor who meets whom.
     invariant every face: Int { times_shown(trials, face) == showings(design.trials, face) }
     invariant has_same_pairs(trials, design.trials)
 

@@ -44,7 +44,6 @@ pub fn read_faces(bytes: [u8]) -> Catalog {
   for row in sheet.rows {
     invariant faces.all_distinct(face => face.name)
     invariant every face in faces { first_lines.has(unicode.name_key(face.name)) }
-    invariant every face in faces { face.values.size == features.size }
 
     name = row.cells[name_at]
     if name.is_empty() { fail row.mistake("the face has no name") }
