@@ -44,3 +44,22 @@ test "a study of a real size is shown to be near the best, however tight its lim
   limit = each(6, 9, 120)
   expect efficiency_bound(model, searched(model, List.filled(40, Size(limit)), 120)) > 0.98
 }
+
+test "with high limits, it's just under the true efficiency of a poor design" {
+  // The best design shows the gap of 4 all 300 times that it can, and the gap of 1 for the rest.
+  sample = Sample { rows: [[0.0], [1.0], [4.0]], guesses: [0.0] }
+  best = (300.0 * 16.0 + 700.0) / 4.0
+  var rng = random.new(1)
+  design = Design.random([1000, 1000, 300], 1000, edit rng)
+  efficiency = sample.determinant(design.trials) / best
+  expect 0.99 * efficiency < efficiency_bound(sample.model(), design) <= efficiency
+}
+
+test "in a study too large to try every design, it allows for a better one that's known" {
+  sample = Sample.random(150, 3, 2)
+  (model, limits) = (sample.model(), List.filled(150, Size(each(4, 200))))
+  var rng = random.new(1)
+  poor = Design.random(limits, 200, edit rng)
+  ratio = sample.determinant(poor.trials) / sample.determinant(searched(model, limits, 200).trials)
+  expect efficiency_bound(model, poor) <= ratio.pow(1.0 / 3.0)
+}

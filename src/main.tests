@@ -4,7 +4,7 @@ import server/scenarios {
   start_command, write_file,
 }
 import ./design { Pair }
-import ./samples { Sample, faces_file }
+import ./samples { Sample, all_pairs, faces_file }
 
 // Runs a test's commands on a machine with four faces at the corners of a square.
 fn with_tool(scene: fn()) {
@@ -75,7 +75,7 @@ test "the saved lists keep to each face's own limit, and to the default" with sc
 }
 
 // What a researcher gets from a run, read back from the saved file and the printed text.
-type Outcome { pairs: List<Pair>, efficiency: F64, errors: List<F64> }
+type Outcome { pairs: List<Pair>, efficiency: F64, errors: List<F64>, lines: List<Text> }
 
 fn outcome_of(sample: Sample, limits: [Size], options: Str) -> Outcome {
   write_file("faces", faces_file(sample.rows, limits))
@@ -87,6 +87,7 @@ fn outcome_of(sample: Sample, limits: [Size], options: Str) -> Outcome {
     pairs: saved_rows()[1..].map(row => Pair { left: face_at(row[2]), right: face_at(row[3]) }),
     efficiency: last_number(lines[5].trim_suffix("%")) / 100.0,
     errors: lines[8..8 + sample.guesses.size].map(line => last_number(line)),
+    lines: lines.map(line => line.words().list().join(" ")),
   }
 }
 
@@ -101,7 +102,17 @@ fn expect_true_to_lists(outcome: Outcome, sample: Sample, limits: [Size], budget
   for face, limit in limits { expect outcome.pairs.count(pair => pair.has(face)) <= limit }
   for at, error in sample.standard_errors(outcome.pairs) {
     expect (outcome.errors[at] / error).is_near(1.0, 5.1e-4)  // Four digits are printed.
+    expect outcome.lines[8 + at].words().get(1) == "{sample.guesses[at]}"
   }
+
+  shown = List.filled_by(limits.size, face => outcome.pairs.count(pair => pair.has(face)))
+  met = all_pairs(limits.size)
+    .count(pair => { outcome.pairs.has(pair) or outcome.pairs.has(pair.flipped()) })
+
+  expect outcome.lines[0] == "Trials {budget}"
+  expect outcome.lines[2] == "Different pairs {met}"
+  expect outcome.lines[3] == "Faces used {shown.count(times => times > 0)} of {limits.size}"
+  expect outcome.lines[4] == "Most showings of a face {shown.max() else 0}"
 }
 
 type Limit = Int where 2 <= it <= 4
@@ -196,6 +207,25 @@ test "features that can't be told apart are named, and the earlier lists stay" w
       Add faces that vary each feature by itself, or leave out one feature from each line.
       """)
     expect read_file("lists") == "earlier lists"
+  })
+}
+
+test "every group is named, however many there are" with scenarios {
+  // Ten features that can be told apart, and then each again in another unit.
+  plain = Sample.random(25, 10, 1)
+  rows = plain.rows.map(row => row + row.map(value => 2.54 * value))
+  with_tool(() => {
+    write_file("faces", faces_file(rows))
+    write_file("guesses", Sample { rows, guesses: plain.guesses + plain.guesses }.guesses_file())
+    groups = List.filled_by(10, at => {
+      "  \"{Char(u8('a' + at))}\" and \"{Char(u8('k' + at))}\" can't be told apart: "
+        + "each follows from the other.\n"
+    })
+
+    expect design("--trials 50") == refused(
+      "these faces can't measure every feature.\n{groups.join("")}"
+        + "Add faces that vary each feature by itself, or leave out one feature from each line."
+    )
   })
 }
 

@@ -70,6 +70,12 @@ test "a better pair that rounding would hide is a reason to refuse" {
   expect make_plan(catalog, [1e-15], request_for(2)) fails :lost_to_rounding("a")
 }
 
+test "so are log odds that rounding would move" {
+  catalog = catalog_of([[1e9], [1e9 + 1.0]])
+  expect make_plan(catalog, [0.1], request_for(2)) succeeds
+  expect make_plan(catalog, [400.1], request_for(2)) fails :lost_to_rounding("a")
+}
+
 test "huge errors are still reported if they're right, even beside two faces that are alike" {
   plan = make_plan(catalog_of([[0.0], [0.0], [1.0]]), [100.0], request_for(4))
   expect (plan.standard_errors[0] / (50.0.exp() / 2.0)).is_near(1.0, 1e-9)
