@@ -98,8 +98,13 @@ pub fn make_plan(catalog: Catalog, guesses: [F64], request: Request) -> Plan {
 }
 
 spec fn is_model_of(model: Model, catalog: Catalog, guesses: [F64]) -> Bool {
-  any Model.of(faces, _, effects) returned some(made) {
-    identical(faces, catalog) and identical(effects, guesses) and identical(made, model)
+  any Model.of(faces, face_axes, effects) returned some(made) {
+    (any axes.find_axes(catalog_used) returned found {
+      identical(catalog_used, catalog) and identical(found, face_axes)
+    })
+      and identical(faces, catalog)
+      and identical(effects, guesses)
+      and identical(made, model)
   }
 }
 
