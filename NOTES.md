@@ -35,4 +35,5 @@
   features. Spaces around a cell, empty rows and extra columns in the guesses are ignored.
 - The lists replace the file that `--out` names. They begin with a byte-order mark if the faces file
   does, and names are written as given, even if a spreadsheet would take one for a formula.
+- The lists are saved before the summary is printed, so they're already replaced if printing fails.
 - The efficiency is rounded down, so even the best design is reported as "at least 99.9%".

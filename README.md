@@ -67,22 +67,51 @@ information matrix, and the search exchanges pairs to raise that matrix's determ
 
 ## What's proved and what's tested
 
-**Proved,** of every plan that's made:
-- It has exactly the budgeted number of trials.
-- No face is paired with itself.
-- No face is shown more often than its own limit, or `--max-showings` if it has none.
+The proofs start from the faces, limits and guesses as they were read from your two files, and from
+the options as they were parsed. They take Stet's libraries as given, such as its CSV writer and its
+atomic save.
 
-These hold through every exchange, and through the dealing into sessions. For the random design
-that the search starts from, the last two are checked on every call, as each trial is added. It's
-also proved that nothing is saved unless a plan was made.
+**Proved of the saved file,** as a CSV reader would see it:
+- It has a header and exactly `--trials` rows. They give the sessions and the faces of the plan that
+  was made, in order.
+- Every name in it is one of your faces, no two faces have the same name, and no row has the same
+  name on both sides.
+- No name is in more rows than its face's own limit, or `--max-showings` if it has none.
+
+None of that relies on a check at run time, even for the random design that the search starts from.
+That design is proved to be found for every budget that the limits can fill, if memory lasts.
+
+**Proved of the refusals:**
+- Lists are saved only if the test of the features found that each one adds something to those
+  before it. When that test fails, the refusal holds at least one group of your features' names.
+  The test's arithmetic, and the message that's printed, are only tested.
+- If the limits are said to allow at most so many trials, your budget is higher, and no design
+  within the limits has more.
+
+**Proved of the figures:** the standard errors and the bound are worked out from your faces, guesses
+and limits, and from the same pairs that are saved. They reach the summary unchanged, and a run that
+succeeds prints that summary and nothing else. Their arithmetic, and how the summary writes them,
+are only tested.
+
+**Proved of your files:** only `--out` is written, at most once and by an atomic save, and only
+after it was found to be neither input. A run that ends with exit code 1 or 2 has written no file.
+
+**Checked at run time:** that the design's information matrix can be inverted, and that an estimate
+of the rounding in the figures is within a millionth. Otherwise there's no design.
 
 **Only tested:**
-- Reading the files, and writing the plan out as CSV.
-- That a budget is refused as too large only if the limits can't fill it.
-- Which features are named as inseparable, against exact arithmetic.
-- The standard errors, against the textbook's formulas.
-- The search, and that the bound is never above the true efficiency, against trying every design
-  of small studies. The argument for the bound is at the top of src/bound.stet.
-- That sessions share the pairs evenly, and that each face's sides are balanced.
-- That a refusal, a crash or a failing disk leaves the earlier lists whole, and that `--out` can't
-  overwrite an input.
+- Reading the files, including that each face gets its own row's limit, and that two names can't
+  differ only in case.
+- Which features are named as inseparable, against exact arithmetic, and on both sides of the
+  tolerances for a refusal and for a warning.
+- The printed standard errors, against the textbook's formulas applied to the saved lists.
+- That the printed efficiency is never above the true one, against trying every design of small
+  studies, against bounds worked out by hand, and against better designs of larger studies. The
+  argument for the bound is at the top of src/bound.stet.
+- The estimate of rounding, on studies with stray values and large offsets.
+- That the search finds a design when there is one, and how good it is. So the proofs don't say
+  that a sound study is never refused.
+- That trials are numbered from 1 in each session, that sessions share the pairs evenly, and that
+  each face's sides are balanced.
+- That a crash or a failing disk leaves either the earlier lists or the new ones, whole, and that an
+  input is recognized through a link.
