@@ -1,4 +1,3 @@
-import arrays
 import ./samples { catalog_of }
 
 fn tangles_of(rows: [List<F64>]) -> List<Text> {
@@ -42,7 +41,7 @@ test "a rounded copy is told apart, but only poorly" {
 // `group` is how many features that involves, and `turn` moves them among the columns.
 fn nearly_tangled(miss: F64, group: Size, turn: Size) -> (List<List<F64>>, Tangle) {
   rows = List.filled_by(8, face => {
-    [x, y, z] = arrays.map([1, 2, 4], bit => if (face & bit) == 0 { -1.0 } else { 1.0 })
+    (x, y, z) = ((-1.0).powi(face), (-1.0).powi(face / 2), (-1.0).powi(face / 4))
     mix = if group == 2 { x } else { (x + y) / 2.0.sqrt() }
     values = [30.0 * x + 500.0, 0.02 * y, 7.0 * (mix + miss * z) - 4.0]
     List.filled_by(3, at => values[(at + turn) % 3])
