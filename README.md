@@ -78,8 +78,9 @@ atomic save.
   name on both sides.
 - No name is in more rows than its face's own limit, or `--max-showings` if it has none.
 
-None of that relies on a check at run time, even for the random design that the search starts from.
-That design is proved to be found for every budget that the limits can fill, if memory lasts.
+The random design that the search starts from is proved to keep to the budget and the limits too,
+with no face paired with itself. It's found for every budget that the limits can fill, if memory
+lasts.
 
 **Proved of the refusals:**
 - Lists are saved only if the test of the features found that each one adds something to those
