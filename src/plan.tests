@@ -131,3 +131,10 @@ test "guesses of any size give finite numbers or a refusal" (seed: u16, size: u8
   expect plan.standard_errors.all(error => error.is_finite() and error > 0.0)
   expect 0.0 <= plan.efficiency_bound < 1.0
 }
+
+// Three faces can measure only two features, and any answer about the fourth face is certain.
+test "lists that can't measure every feature get no standard errors" {
+  catalog =
+    catalog_of([[1.85, 1.2, 3.55], [2.52, 2.29, 2.45], [1.52, 3.64, 0.98], [1.64, 9999.0, 2.83]])
+  expect make_plan(catalog, [0.0, -1.87, 0.12], request_for(3)) fails :guesses_too_large
+}
