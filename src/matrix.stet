@@ -22,11 +22,11 @@ pub inline fn squared_distance(a: [F64], b: [F64]) -> F64 {
   total
 }
 
-// A matrix counts as singular if a pivot is below this share of its trace. Above that, its inverse
-// is good to about five digits.
-const least_pivot = 1e-10
+// A matrix counts as singular if an eigenvalue may be below this share of its trace. Above that,
+// its inverse is good to about five digits.
+const least_share = 1e-10
 
-// It also does if a pivot is below this, since sums made with its inverse could overflow.
+// It also does if one may be below this, since sums made with its inverse could overflow.
 const least_invertible = 1e-200
 
 // A symmetric matrix, of which only the lower triangle is filled in.
@@ -63,7 +63,7 @@ pub type Cholesky { size: Size, cells: List<F64> }
 
 // Returns none if the matrix is singular, or too nearly so to work with.
 pub fn Symmetric.cholesky(self) -> Cholesky? {
-  floor = max(least_pivot * @trace(), least_invertible)
+  floor = max(least_share * @trace(), least_invertible)
   var cells = copy @cells
   for row in 0..@size {
     for column in 0..=row {
@@ -79,7 +79,23 @@ pub fn Symmetric.cholesky(self) -> Cholesky? {
     }
   }
 
-  Cholesky { size: @size, cells }
+  // The pivots aren't enough to go by. A small one magnifies the rounding in those after it, and
+  // can lift one that should be 0 above the floor.
+  factor = Cholesky { size: @size, cells }
+  if factor.inverse_trace() * floor < 1.0 { factor } else { none }
+}
+
+// The trace of the inverse of the matrix that was factored. No eigenvalue is below 1 over this.
+fn Cholesky.inverse_trace(self) -> F64 {
+  var total = 0.0
+  for at in 0..@size {
+    var column = List.filled(@size, 0.0)
+    column[at] = 1.0
+    @solve(edit column)
+    total += dot(column, column)
+  }
+
+  total
 }
 
 // The logarithm of the determinant of the matrix that was factored.
