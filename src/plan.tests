@@ -138,3 +138,16 @@ test "lists that can't measure every feature get no standard errors" {
     catalog_of([[1.85, 1.2, 3.55], [2.52, 2.29, 2.45], [1.52, 3.64, 0.98], [1.64, 9999.0, 2.83]])
   expect make_plan(catalog, [0.0, -1.87, 0.12], request_for(3)) fails :guesses_too_large
 }
+
+// Any answer about the last face is certain, so it's of no use, and should do no harm.
+test "a missing-value code in one face leaves the best design for the others" {
+  sample = Sample {
+    rows: [[0.33, 0.14], [2.51, 0.72], [0.19, 2.88], [1.32, 2.24], [1.16, 3.51]]
+      + [[each(99999.0, 999999.0, 9999999.0), 1.29]],
+    guesses: [1.67, -1.54],
+  }
+
+  plan = make_plan(catalog_of(sample.rows), sample.guesses, request_for(4))
+  found = sample.determinant(plan.trials.map(trial => trial.pair))
+  expect (found / sample.best_determinant(List.filled(6, 4), 4)).is_near(1.0, 1e-6)
+}
