@@ -151,3 +151,24 @@ test "a missing-value code in one face leaves the best design for the others" {
   found = sample.determinant(plan.trials.map(trial => trial.pair))
   expect (found / sample.best_determinant(List.filled(6, 4), 4)).is_near(1.0, 1e-6)
 }
+
+type Power = Int where 1 <= it <= 7
+
+// One or two faces are moved far off in either feature. The rest still make a sound study.
+test "faces that are far off never cost a sound study its design, or much of its worth" (
+  power: Power,
+  seed: u16,
+) {
+  var sample = Sample.random(7, 2, seed)
+  for face in 0..=seed % 2 {
+    sample.rows[(Int(seed) + face) % 7][seed / 2 % 2] += 10.0.powi(power)
+  }
+
+  plan = make_plan(catalog_of(sample.rows), sample.guesses, request_for(3, 2))
+  pairs = plan.trials.map(trial => trial.pair)
+  efficiency = (sample.determinant(pairs) / sample.best_determinant(List.filled(7, 2), 3)).sqrt()
+  expect efficiency > 0.9 and plan.efficiency_bound <= efficiency
+  for at, error in sample.standard_errors(pairs) {
+    expect (plan.standard_errors[at] / error).is_near(1.0, 1e-5)
+  }
+}
