@@ -22,12 +22,9 @@ pub inline fn squared_distance(a: [F64], b: [F64]) -> F64 {
   total
 }
 
-// A matrix counts as singular if an eigenvalue may be below this share of its trace. Above that,
-// its inverse is good to about five digits.
+// A matrix counts as singular if an eigenvalue may be below this share of its trace, or of 1 if
+// that's more. Above that, its inverse is good to about five digits, and is far from overflowing.
 const least_share = 1e-10
-
-// It also does if one may be below this, since sums made with its inverse could overflow.
-const least_invertible = 1e-200
 
 // A symmetric matrix, of which only the lower triangle is filled in.
 pub type Symmetric { pub readonly size: Size, cells: List<F64> }
@@ -63,7 +60,7 @@ pub type Cholesky { size: Size, cells: List<F64> }
 
 // Returns none if the matrix is singular, or too nearly so to work with.
 pub fn Symmetric.cholesky(self) -> Cholesky? {
-  floor = max(least_share * @trace(), least_invertible)
+  floor = least_share * max(@trace(), 1.0)
   var cells = copy @cells
   for row in 0..@size {
     for column in 0..=row {
@@ -83,6 +80,28 @@ pub fn Symmetric.cholesky(self) -> Cholesky? {
   // can lift one that should be 0 above the floor.
   factor = Cholesky { size: @size, cells }
   if factor.inverse_trace() * floor < 1.0 { factor } else { none }
+}
+
+// Factors the sum of each vector's outer product with itself. It uses Givens rotations and never
+// forms the sum, in which a short vector would be lost beside a long one. The sum may be singular,
+// and then `solve` gives numbers that aren't finite.
+pub fn Cholesky.of_vectors(size: Size, take vectors: List<List<F64>>) -> Cholesky {
+  var cells = List.filled(size * size, 0.0)
+  for edit vector in vectors {
+    for column in 0..size {
+      pivot = cells[column * size + column]
+      radius = pivot.hypot(vector[column])
+      if radius == 0.0 { continue }
+      (cosine, sine) = (pivot / radius, vector[column] / radius)
+      for row in column..size {
+        cell = cells[row * size + column]
+        cells[row * size + column] = cosine * cell + sine * vector[row]
+        vector[row] = cosine * vector[row] - sine * cell
+      }
+    }
+  }
+
+  Cholesky { size, cells }
 }
 
 // The trace of the inverse of the matrix that was factored. No eigenvalue is below 1 over this.

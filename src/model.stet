@@ -6,27 +6,68 @@ import ./design { Pair }
 import ./matrix { Cholesky, Symmetric, dot, length, squared_distance }
 import ./study { Catalog }
 
+// The faces are placed in coordinates in which the pairs on offer tell about as much in every
+// direction. That doesn't change which design is best, and it keeps a good design's matrix far from
+// singular, even if most of a feature's spread comes from faces whose every answer is certain.
 pub type Model {
   pub readonly face_count: Size,
   pub readonly feature_count: Size,
   axes: Axes,
-  positions: List<F64>,  // A row for each face, with its position on each axis.
+  offered: Cholesky,     // Its `solve` turns a position on the axes into these coordinates.
+  positions: List<F64>,  // A row for each face, with its coordinates.
   weights: List<F64>,    // A row for each face, with p (1 - p) against each other face.
 }
 
-// Returns none if the guesses are so large that they overflow.
+// Beyond this, the square of a distance between faces could overflow.
+const farthest = 1e100
+
+// Returns none if the guesses are so large that they overflow, or leave nothing to learn in some
+// direction.
 pub fn Model.of(catalog: Catalog, take axes: Axes, guesses: [F64]) -> Model? {
   apparent_ages = catalog.faces.map(face => dot(guesses, face.values))
   if not apparent_ages.all(age => age.is_finite()) { return none }
 
+  offered = information_on_offer(axes, apparent_ages)
   var positions = List<F64>(), weights = List<F64>()
   weights.reserve(apparent_ages.size * apparent_ages.size)
   for face, age in apparent_ages {
-    for axis in axes.axes { positions.push(axis.positions[face]) }
+    var position = axes.axes.map(axis => axis.positions[face])
+    offered.solve(edit position)
+    positions.append(position)
     for other in apparent_ages { weights.push(uncertainty(age - other)) }
   }
 
-  Model { face_count: catalog.faces.size, feature_count: guesses.size, axes, positions, weights }
+  if not positions.all(position => position.abs() < farthest) { return none }
+  Model {
+    face_count: catalog.faces.size,
+    feature_count: guesses.size,
+    axes,
+    offered,
+    positions,
+    weights,
+  }
+}
+
+// The information, on the axes, from pairing each face with those 1, 2, 4, 8 and so on places above
+// it in apparent age. These stand in for all pairs, since any pair's difference is the sum of a few
+// of theirs, and each of those is at least as close a call.
+fn information_on_offer(axes: Axes, apparent_ages: [F64]) -> Cholesky {
+  order =
+    List.filled_by(apparent_ages.size, face => Size(face)).sorted_by(face => apparent_ages[face])
+  var differences = List<List<F64>>(), stride = 1
+  while stride < order.size {
+    for at in stride..order.size {
+      (older, younger) = (order[at], order[at - stride])
+      root = uncertainty(apparent_ages[older] - apparent_ages[younger]).sqrt()
+      differences.push(
+        axes.axes.map(axis => root * (axis.positions[older] - axis.positions[younger]))
+      )
+    }
+
+    stride *= 2
+  }
+
+  Cholesky.of_vectors(axes.axes.size, differences)
 }
 
 // p (1 - p), in a form that stays accurate when p is close to 1.
@@ -48,7 +89,7 @@ pub fn Model.add_trials(self, edit information: Symmetric, pair: Pair, count: F6
   )
 }
 
-// The information matrix, on the axes, with `ridge` added to its diagonal.
+// The information matrix, in the model's coordinates, with `ridge` added to its diagonal.
 pub fn Model.information(self, trials: [Pair], ridge: F64 = 0.0) -> Symmetric {
   var information = Symmetric.diagonal(@feature_count, ridge)
   for pair in trials { @add_trials(edit information, pair, 1.0) }
@@ -70,6 +111,7 @@ pub fn Model.most_information(self) -> F64 {
 pub fn Model.standard_errors(self, information: Cholesky) -> List<F64> {
   List.filled_by(@feature_count, feature => {
     var shares = @axes.axes.map(axis => axis.recipe[feature])
+    @offered.solve(edit shares)
     information.solve(edit shares)
     length(shares) / @axes.scales[feature]
   })

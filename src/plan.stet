@@ -3,6 +3,7 @@ import random
 import ./axes { Axes, Inseparable, Tangle }
 import ./bound
 import ./design { Design, most_trials, no_design_is_longer }
+import ./matrix { Cholesky }
 import ./model { Model }
 import ./search
 import ./sessions { Trial, times_shown }
@@ -30,6 +31,10 @@ pub type Refusal =
 
 // The bound on the efficiency allows for ten times this, and the errors are printed to four digits.
 const most_rounding_error = 1e-6
+
+// Values of this many times a feature's usual gap use up most of the digits that there are to
+// spare.
+const most_gaps = 1e7
 
 pub fn make_plan(catalog: Catalog, guesses: [F64], request: Request) -> Plan {
   claim if succeeds { result.trials.size == request.budget }
@@ -81,12 +86,15 @@ pub fn make_plan(catalog: Catalog, guesses: [F64], request: Request) -> Plan {
 
   if request.budget > most_trials(limits) { fail Refusal.too_many_trials(most_trials(limits)) }
 
-  model = Model.of(catalog, face_axes, guesses) else fail Refusal.guesses_too_large
+  model = Model.of(catalog, face_axes, guesses)
+    else fail explain_failure(catalog, face_axes, limits, request)
   design = search.best_design(model, limits, request.budget, request.seed)
     else fail explain_failure(catalog, face_axes, limits, request)
-  information = model.information(design.trials).cholesky()
-    else panic("the search only returns a design that measures every feature")
-  check_rounding(catalog, model.rounding_errors(catalog, guesses, information, request.budget))
+  information = factored(model, design)
+  rounding_errors = model.rounding_errors(catalog, guesses, information, request.budget)
+  if badly_rounded(catalog, rounding_errors) is not none {
+    fail explain_failure(catalog, face_axes, limits, request)
+  }
 
   var rng = random.new(request.seed)
   Plan {
@@ -108,21 +116,36 @@ spec fn is_model_of(model: Model, catalog: Catalog, guesses: [F64]) -> Bool {
   }
 }
 
-fn check_rounding(catalog: Catalog, errors: [F64]) {
-  if errors.sum() <= most_rounding_error { return }
+// The feature whose rounding does most harm, if rounding could spoil the figures.
+fn badly_rounded(catalog: Catalog, errors: [F64]) -> Text? {
+  if errors.sum() <= most_rounding_error { return none }
   worst = errors.find_max_by(error => error) else panic("there's at least one feature")
-  fail Refusal.lost_to_rounding(catalog.features[worst])
+  catalog.features[worst]
 }
 
-// When no design was found, the guesses are at fault if one can be found without them.
+// Says why there's no design with sound figures. Unless a feature's values are out of all
+// proportion, the guesses are at fault if there's one without them.
 fn explain_failure(catalog: Catalog, face_axes: Axes, limits: [Size], request: Request) -> Refusal {
   proved require request.budget <= most_trials(limits)
 
-  model = Model.of(catalog, face_axes, List.filled(catalog.features.size, 0.0))
-    else panic("guesses of 0 can't overflow")
-  if search.best_design(model, limits, request.budget, request.seed) is none {
-    :search_failed
+  for at, feature in catalog.features {
+    usual = catalog.usual(at) else panic("a feature that has an axis varies")
+    if face_axes.scales[at] > most_gaps * usual.gap { return :lost_to_rounding(feature) }
+  }
+
+  zeros = List.filled(catalog.features.size, 0.0)
+  model = Model.of(catalog, face_axes, zeros) else panic("with guesses of 0, every pair counts")
+  design =
+    search.best_design(model, limits, request.budget, request.seed) else return :search_failed
+  errors = model.rounding_errors(catalog, zeros, factored(model, design), request.budget)
+  if badly_rounded(catalog, errors) is some(feature) {
+    :lost_to_rounding(feature)
   } else {
     :guesses_too_large
   }
+}
+
+inline fn factored(model: Model, design: Design) -> Cholesky {
+  model.information(design.trials).cholesky()
+    else panic("the search only returns a design that measures every feature")
 }

@@ -172,3 +172,28 @@ test "faces that are far off never cost a sound study its design, or much of its
     expect (plan.standard_errors[at] / error).is_near(1.0, 1e-5)
   }
 }
+
+test "a stray value that's too large to work with is blamed, and not the guesses" {
+  (feature, stray) = (each(0..3), each(1e11, -1e16, 3.4e38, 1.7e308))
+  var sample = Sample.random(8, 3, 1)
+  sample.rows[4][feature] = stray
+  catalog = catalog_of(sample.rows)
+  _ = make_plan(catalog, [0.5, -1.0, 2.0], request_for(6)) catch refusal {
+    expect refusal == :lost_to_rounding(catalog.features[feature])
+    return
+  }
+
+  panic("it should be refused")
+}
+
+test "guesses of 0 aren't blamed when an offset and a near copy together spoil the figures" {
+  catalog = catalog_of([[1e6, 0.0], [1e6 + 1.0, 1.00001], [1e6 + 2.0, 2.0]])
+  expect make_plan(catalog, [0.0, 0.0], request_for(4)) fails :lost_to_rounding("a")
+}
+
+test "large guesses give the best design, though its errors are very unequal" {
+  sample = Sample { rows: [[0.0, 0.0], [1.0, 0.0], [0.0, 1.0], [1.0, 1.0]], guesses: [0.0, 30.0] }
+  plan = make_plan(catalog_of(sample.rows), sample.guesses, request_for(2))
+  expect plan.standard_errors[0].is_near(2.0, 1e-6)
+  expect (plan.standard_errors[1] / 15.0.exp()).is_near(1.0, 1e-6)
+}

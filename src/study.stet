@@ -32,6 +32,17 @@ pub fn Catalog.limits(self, default_limit: Size?, budget: Size) -> List<Size> {
   @faces.map(face => face.limit else default_limit else budget)
 }
 
+// A feature's median, and a small but usual distance from it. A few stray values move neither.
+pub data Usual { value: F64, gap: F64 }
+
+// Returns none if the feature is the same in every face.
+pub fn Catalog.usual(self, feature: Size) -> Usual? {
+  values = @faces.map(face => face.values[feature]).sorted_by(value => value)
+  value = values[values.size / 2]
+  gaps = values.map(other => (other - value).abs()).filter(gap => gap > 0.0).sorted_by(gap => gap)
+  Usual { value, gap: try gaps.get(gaps.size / 4) }
+}
+
 // Reads a table with a row for each face. Every column but its name and its limit is a feature.
 pub fn read_faces(bytes: [u8]) -> Catalog {
   sheet = read_sheet(bytes)
