@@ -325,3 +325,21 @@ test "a reader that goes away ends the tool with 141" with scenarios {
     expect process.wait_for_exit(1m) == 141
   })
 }
+
+test "a face with a missing-value code in every feature is named as the likely cause"
+    with scenarios {
+  others = "face,しわ,gray\nann,0,0\nbo,1,0\ncy,0,2\ndi,1,2\n"
+  note = "Face \"ed\" is far from the others, which may be the cause. Check it for stray values."
+  with_tool(() => {
+    write_file("faces", others + "ed,99999999,99999999\n")
+    expect design("--trials 20") == refused("""
+      these faces can't measure every feature.
+        "しわ" and "gray" can't be told apart: each follows from the other.
+      {note}
+      Add faces that vary each feature by itself, or leave out one feature from each line.
+      """)
+
+    write_file("faces", others + "ed,999,999\n")
+    expect design("--trials 20").stdout.ends_with("which inflates their errors.\n\n{note}\n")
+  })
+}
