@@ -1,5 +1,5 @@
 import ./design { Pair }
-import ./samples { catalog_of }
+import ./samples { Sample, catalog_of }
 
 test "long sessions are written to their ends, and each is numbered from 1" {
   trials = List.filled_by(2500, at => Trial {
@@ -28,4 +28,29 @@ test "the summary never rounds the efficiency up, nor down by more than a tenth"
   tenths = 1000 * Int(part) / 65536
   expect summary(catalog, [0.0], request, plan).lines()[5]
     == "D-efficiency             at least {tenths / 10}.{tenths % 10}%"
+}
+
+type Power = Int where 3 <= it <= 12
+
+// The features of the other faces are independent, so any tangle is the stray face's doing.
+test "whichever face tangles the features by its stray values, it's named" (
+  power: Power,
+  seed: u16,
+) {
+  var sample = Sample.random(40, 2 + seed % 3, seed)
+  stray = seed % 40
+  sample.rows[stray] =
+    sample.guesses.map(guess => (if guess < 0.0 { -9.0 } else { 9.0 }) * 10.0.powi(power))
+  catalog = catalog_of(sample.rows)
+  request = Request { budget: 6, session_count: 1, default_limit: none, seed: 1 }
+  text = summary(
+    catalog,
+    sample.guesses,
+    request,
+    plan.make_plan(catalog, sample.guesses, request),
+  ) catch refusal {
+    explanation(refusal, catalog, request)
+  }
+
+  expect text.contains("Face \"f{stray}\" is far from the others")
 }
