@@ -51,7 +51,15 @@ pub fn summary(catalog: Catalog, guesses: [F64], request: Request, plan: Plan) -
     )
   }
 
+  if stray_face_note(catalog, plan.near_tangles) is some(note) { paragraphs.push(note) }
   paragraphs.join("\n")
+}
+
+// One face with a missing-value code in several features makes them seem to move together.
+fn stray_face_note(catalog: Catalog, tangles: [Tangle]) -> Text? {
+  name = try tangles.filter_map(tangle => catalog.far_face(tangle)).first()
+  "Face {in_words([name])} is far from the others, which may be the cause. "
+    + "Check it for stray values.\n"
 }
 
 fn overview(catalog: Catalog, request: Request, plan: Plan) -> Text {
@@ -100,7 +108,8 @@ pub fn explanation(refusal: Refusal, catalog: Catalog, request: Request) -> Text
       }
 
       lines = tangles.map(tangle => "  {describe(tangle)}\n").join("")
-      "these faces can't measure every feature.\n{lines}{advice}"
+      note = stray_face_note(catalog, tangles) else ""
+      "these faces can't measure every feature.\n{lines}{note}{advice}"
     }
     :too_few_trials => "measuring {features} takes at least {catalog.features.size} trials."
     :too_many_trials(most) =>

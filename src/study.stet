@@ -43,6 +43,23 @@ pub fn Catalog.usual(self, feature: Size) -> Usual? {
   Usual { value, gap: try gaps.get(gaps.size / 4) }
 }
 
+// Some 15 standard deviations, for a feature with a bell curve.
+const far_gaps = 50.0
+
+// The first face that's far from the usual value of every one of these features.
+pub fn Catalog.far_face(self, features: [Text]) -> Text? {
+  var far = @faces.map(_ => true)
+  for at, feature in @features {
+    if not features.has(feature) { continue }
+    usual = try @usual(at)
+    for index, face in @faces {
+      if (face.values[at] - usual.value).abs() <= far_gaps * usual.gap { far[index] = false }
+    }
+  }
+
+  @faces[try far.find(true)].name
+}
+
 // Reads a table with a row for each face. Every column but its name and its limit is a feature.
 pub fn read_faces(bytes: [u8]) -> Catalog {
   sheet = read_sheet(bytes)
