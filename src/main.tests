@@ -343,3 +343,17 @@ test "a face with a missing-value code in every feature is named as the likely c
     expect design("--trials 20").stdout.ends_with("which inflates their errors.\n\n{note}\n")
   })
 }
+
+// "a" is on both lines, but leaving it out wouldn't do, since "b" and "c" are the same too.
+test "the advice says which features to leave out" with scenarios {
+  with_tool(() => {
+    write_file("faces", "face,a,b,c\nann,0,0,0\nbo,1,2,3\ncy,2,4,6\ndi,3,6,9\n")
+    write_file("guesses", "feature,guess\na,0\nb,0\nc,0\n")
+    expect design("--trials 20") == refused("""
+      these faces can't measure every feature.
+        "a" and "b" can't be told apart: each follows from the other.
+        "a" and "c" can't be told apart: each follows from the other.
+      Add faces that vary each feature by itself, or leave out the last feature on each line.
+      """)
+  })
+}
