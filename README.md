@@ -51,7 +51,7 @@ If the faces can't tell some features apart, it names them and makes no design:
 
     facepairs: no design was made: these faces can't measure every feature.
       "wrinkles" and "gray_hair" can't be told apart: each follows from the other.
-    Add faces that vary each feature by itself, or leave out one feature from each line.
+    Add faces that vary each feature by itself, or leave out the last feature on each line.
 
 ## What the numbers mean
 

@@ -102,3 +102,21 @@ test "agrees with exact arithmetic, and blames no feature needlessly" (
     }
   }
 }
+
+test "without the last feature of each tangle, the rest can be told apart" (
+  first: [Level; 5],
+  rest: List<[Level; 5]>,
+) {
+  var faces = copy rest.first_items(4)
+  faces.push(first)
+  rows = faces.map(face => face.map(level => F64(level)))
+  tangles = tangles_of(rows)
+  kept = [0, 1, 2, 3, 4].filter(at => {
+    not tangles.any(tangle => tangle.ends_with("{Char(u8('a' + at))}"))
+  })
+
+  expect kept.size + tangles.size == 5
+  if not kept.is_empty() {
+    expect tangles_of(rows.map(row => kept.map(at => row[at]))).is_empty()
+  }
+}

@@ -204,7 +204,7 @@ test "features that can't be told apart are named, and the earlier lists stay" w
         "a" and "c" can't be told apart: each follows from the other.
         "d" is the same in every face.
         "a", "b" and "e" can't be told apart: each follows from the others.
-      Add faces that vary each feature by itself, or leave out one feature from each line.
+      Add faces that vary each feature by itself, or leave out the last feature on each line.
       """)
     expect read_file("lists") == "earlier lists"
   })
@@ -224,7 +224,7 @@ test "every group is named, however many there are" with scenarios {
 
     expect design("--trials 50") == refused(
       "these faces can't measure every feature.\n{groups.join("")}"
-        + "Add faces that vary each feature by itself, or leave out one feature from each line."
+        + "Add faces that vary each feature by itself, or leave out the last feature on each line."
     )
   })
 }
@@ -246,7 +246,7 @@ test "a copy to seven digits is refused, and one to four gets a design" with sce
     expect design("--trials 20") == refused("""
       these faces can't measure every feature.
         "しわ" and "gray" can't be told apart: each follows from the other.
-      Add faces that vary each feature by itself, or leave out one feature from each line.
+      Add faces that vary each feature by itself, or leave out the last feature on each line.
       """)
 
     write_file("faces", "face,しわ,gray\nann,0,0\nbo,1,0.3937\ncy,2,0.7874\ndi,7,2.756\n")
@@ -336,7 +336,7 @@ test "a face with a missing-value code in every feature is named as the likely c
       these faces can't measure every feature.
         "しわ" and "gray" can't be told apart: each follows from the other.
       {note}
-      Add faces that vary each feature by itself, or leave out one feature from each line.
+      Add faces that vary each feature by itself, or leave out the last feature on each line.
       """)
 
     write_file("faces", others + "ed,999,999\n")

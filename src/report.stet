@@ -104,7 +104,7 @@ pub fn explanation(refusal: Refusal, catalog: Catalog, request: Request) -> Text
       advice = if catalog.faces.size <= catalog.features.size {
         "Measuring {features} takes at least {catalog.features.size + 1} faces."
       } else {
-        "Add faces that vary each feature by itself, or leave out one feature from each line."
+        "Add faces that vary each feature by itself, or leave out the last feature on each line."
       }
 
       lines = tangles.map(tangle => "  {describe(tangle)}\n").join("")
