@@ -76,15 +76,20 @@ spec fn is_request_given(options: Options, request: Request) -> Bool {
 }
 
 fn read_input(file: cli.File, out: cli.File) -> List<u8> {
-  {
-    if io.is_same_file(file.path(), out.path()) {
-      fail Failure { stage: :reading, message: "--out would overwrite {file.text()}" }
-    }
-
-    io.read(file.path())
-  } catch io.Error(e) {
+  contents = io.read(file.path()) catch e {
     fail Failure { stage: :reading, message: e.unquoted() }
   }
+
+  // The input has just been read, so a failure here is the output's.
+  is_out = io.is_same_file(file.path(), out.path()) catch e {
+    fail Failure { stage: :writing, message: e.unquoted() }
+  }
+
+  if is_out {
+    fail Failure { stage: :reading, message: "--out would overwrite {file.text()}" }
+  }
+
+  contents
 }
 
 fn mistake_in(file: cli.File, mistake: Mistake) -> Failure {
