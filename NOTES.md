@@ -7,6 +7,14 @@
   it may. Lower showing limits give more varied lists.
 - **Are some effects of more interest than others?** The spec asks for the determinant of the whole
   information matrix, so every feature in the faces file counts alike, and each needs a guess.
+- **Should a rounded copy of a feature be refused?** A length in cm, and again in inches to two
+  places, gets a design and a warning, with huge errors. Only a copy to about seven digits is refused.
+  Refusing all that's warned of would also refuse features that are just strongly correlated.
+- **Should a far-off value be refused or warned of?** It's taken as given, since it may be real. So
+  a missing-value code such as 999, in a feature whose guess is 0, makes that face look very
+  informative and the feature's error tiny, with no warning.
+- **Should there be a cap on trials or faces?** The spec gives none, so there's none. An absurd
+  number runs out of memory, and leaves the earlier lists alone.
 
 ## Rules that must always hold
 1. The lists hold exactly as many trials as I budgeted.
@@ -20,12 +28,15 @@
 ## Other rules
 - Features can't be told apart if one is a linear function of others to within about a millionth of
   its spread, or to within rounding. That includes a feature that never varies, and groups of three
-  or more. Within about 5%, there's a design and a warning.
+  or more. Within about 5%, there's a design and a warning. The spread is over all the faces, so one
+  that's far off in several features can cause either, and the message then names it.
 - A design is also refused if there are fewer trials than features, if the limits can't fill the
-  budget, or if the guesses make the answers so certain that the information matrix can't be inverted.
-  If the search finds no design for another reason, it says that, and not that none exists.
+  budget, or if the guesses make the answers so certain that some effect's error can't be worked out.
+  Short of that, there's a design, however large its errors. If the search finds no design for
+  another reason, it says that, and not that none exists.
 - A design is refused, and the feature named, if rounding could move the reported figures by more
-  than a millionth. That takes values of about a billion times the differences that matter.
+  than a millionth. That takes values of about a billion times the differences that matter, or less
+  if features are also hard to tell apart. A far-off face does the design no harm short of that.
 - Sessions differ in length by at most one trial, with the longer ones first, and share each pair's
   repeats evenly. There can't be more sessions than trials.
 - The order in a session is random, so a face or a pair may come twice in a row.

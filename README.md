@@ -34,7 +34,8 @@ and saves the lists, with a row for each trial in running order:
 `--trials` and `--max-showings` are totals over all sessions. The same files and `--seed` give the
 same lists. The exit code is 1 if no design can be made, 2 for a mistake in the input, and 3 if the
 output can't be written. With 300 faces and 3,000 trials it takes about a second, and with 2,000
-faces, 20 features and 10,000 trials about a minute.
+faces, 20 features and 10,000 trials about a minute. Time and memory grow with the square of the
+number of faces, and 10,000 take minutes and some 2.5 GB. If memory runs out, the exit code is 102.
 
 ## The input
 
@@ -63,7 +64,8 @@ information matrix, and the search exchanges pairs to raise that matrix's determ
   suppose that the guesses are right, and that all volunteers share the same effects.
 - **The D-efficiency** compares the design with the best possible one for the same faces, guesses,
   budget and limits. At 98%, the best would be worth at most about 2% more trials. It's a lower
-  bound, and can be well below the truth when there are hardly more trials than features.
+  bound, and can be far below the truth when there are hardly more trials than features, even for
+  the best design.
 
 ## What's proved and what's tested
 
@@ -109,7 +111,9 @@ of the rounding in the figures is within a millionth. Otherwise there's no desig
 - That the printed efficiency is never above the true one, against trying every design of small
   studies, against bounds worked out by hand, and against better designs of larger studies. The
   argument for the bound is at the top of src/bound.stet.
-- The estimate of rounding, on studies with stray values and large offsets.
+- That a singular matrix is never taken for one that can be inverted.
+- The estimate of rounding, on studies with stray values and large offsets, and whether a refusal
+  blames a face, a feature or the guesses.
 - That the search finds a design when there is one, and how good it is. So the proofs don't say
   that a sound study is never refused.
 - That trials are numbered from 1 in each session, that sessions share the pairs evenly, and that
