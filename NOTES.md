@@ -1,20 +1,7 @@
 # Notes
 
 ## Open questions about the spec
-- **Is a showing limit for the whole study, or for one session?** It's taken to be for the whole
-  study, which is the stricter reading. Each side of a trial counts as one showing.
-- **May a pair be shown twice?** The spec doesn't forbid it, and the best designs repeat pairs, so
-  it may. Lower showing limits give more varied lists.
-- **Are some effects of more interest than others?** The spec asks for the determinant of the whole
-  information matrix, so every feature in the faces file counts alike, and each needs a guess.
-- **Should a rounded copy of a feature be refused?** A length in cm, and again in inches to two
-  places, gets a design and a warning, with huge errors. Only a copy to about seven digits is refused.
-  Refusing all that's warned of would also refuse features that are just strongly correlated.
-- **Should a far-off value be refused or warned of?** It's taken as given, since it may be real. So
-  a missing-value code such as 999, in a feature whose guess is 0, makes that face look very
-  informative and the feature's error tiny, with no warning.
-- **Should there be a cap on trials or faces?** The spec gives none, so there's none. An absurd
-  number runs out of memory, and leaves the earlier lists alone.
+None.
 
 ## Rules that must always hold
 1. The lists hold exactly as many trials as I budgeted.
@@ -24,12 +11,21 @@
 5. The standard errors are those of the lists that I was given, in my features' own units.
 6. The efficiency that's reported is never more than the design really has.
 7. A run that's refused or cut short spoils neither my input nor my earlier lists.
+8. Whenever I get a design, every face with a far-off value is named, with the true number of trials
+   that show it, and no other face is.
+9. A warning never changes my lists or their figures.
 
 ## Other rules
+- A value is far off if it's more than 10 usual distances from its feature's median, among the faces
+  that may be shown. It's only warned of, in the summary's last paragraph.
+- A budget of more than 1000000 trials is a mistake in the input. There's no cap on faces.
+- A showing limit covers the whole study, a pair may be shown more than once, and every feature
+  counts alike.
 - Features can't be told apart if one is a linear function of others to within about a millionth of
   its spread, or to within rounding. That includes a feature that never varies, and groups of three
   or more. Within about 5%, there's a design and a warning. The spread is over all the faces, so one
-  that's far off in several features can cause either, and the message then names it.
+  with stray values can cause either. The message then names the first face that's far off in every
+  feature of a group.
 - A design is also refused if there are fewer trials than features, if the limits can't fill the
   budget, or if the guesses make the answers so certain that some effect's error can't be worked out.
   Short of that, there's a design, however large its errors. If the search finds no design for
