@@ -31,11 +31,13 @@ and saves the lists, with a row for each trial in running order:
     1,1,f24,f14
     1,2,f19,f13
 
-`--trials` and `--max-showings` are totals over all sessions. The same files and `--seed` give the
-same lists. The exit code is 1 if no design can be made, 2 for a mistake in the input, and 3 if the
-output can't be written. With 300 faces and 3,000 trials it takes about a second, and with 2,000
-faces, 20 features and 10,000 trials about a minute. Time and memory grow with the square of the
-number of faces, and 10,000 take minutes and some 2.5 GB. If memory runs out, the exit code is 102.
+`--trials` and `--max-showings` are totals over all sessions, and `--trials` can be at most 1000000.
+The same files and `--seed` give the same lists. The exit code is 1 if no design can be made, 2 for
+a mistake in the input, such as a budget above that cap, and 3 if the output can't be written.
+
+With 300 faces and 3,000 trials it takes about a second, and with 2,000 faces, 20 features and
+10,000 trials about a minute. There's no cap on faces, but time and memory grow with the square of
+their number, and 10,000 take minutes and some 2.5 GB. If memory runs out, the exit code is 102.
 
 ## The input
 

@@ -9,11 +9,15 @@ import ./report
 import ./rules
 import ./study { Catalog, Mistake }
 
+const max_trials = 1_000_000
+
+type TrialCount = Int where 1 <= it <= max_trials
+
 // Chooses the pairs of faces that measure the features' effects most precisely.
 data Options {
   faces: cli.File,  // CSV with a face column, a column for each feature, and maybe max_showings
   guesses: cli.File,  // CSV with the columns feature and guess, in log odds per unit
-  trials: Count,  // how many trials there are, over all sessions
+  trials: TrialCount,  // how many trials there are, over all sessions
   out: cli.File,  // where to save the session lists, as CSV
   sessions: Count = 1,  // how many sessions share the trials
   max_showings: Count?,  // how often a face may be shown in all, if it has no limit of its own
@@ -139,11 +143,17 @@ fn run(options: Options) {
   }
 }
 
+// A message on TrialCount itself would be skipped for a number that's too large for an Int.
+fn with_cap(error: cli.Error) -> cli.Error {
+  if error.reason is not :invalid or "{error.name}" != "--trials" { return error }
+  cli.invalid("facepairs", "--trials: should be a count of at least 1 and at most {max_trials}")
+}
+
 fn main() -> u8 {
   // A refusal or a mistake in the input leaves every file alone.
   claim if result == 1 or result == 2 { io.save never called }
 
-  options = cli.read<Options>("facepairs") catch e { return cli.report(e) }
+  options = cli.read<Options>("facepairs") catch e { return cli.report(with_cap(e)) }
   run(options) catch failure {
     io.print_error("facepairs: {failure.message}")
     return failure.stage.exit_code

@@ -308,6 +308,40 @@ test "bad input exits with 2, and a failed save with 3" with scenarios {
   })
 }
 
+test "a budget above the cap is a mistake in the input, however large it is" with scenarios {
+  budget = each("1000001", "1000000000000", "9223372036854775807", "99999999999999999999999")
+  with_tool(() => {
+    expect design("--trials {budget}") == CommandResult {
+      exit_code: 2,
+      stderr: "facepairs: --trials: should be a count of at least 1 and at most 1000000 "
+        + "(see --help)\n",
+    }
+
+    expect read_file("lists") == "earlier lists"
+  })
+}
+
+// test/cap.sh makes a design of this size.
+test "the cap itself is allowed, and showing limits have no cap" with scenarios {
+  with_tool(() => {
+    expect design("--trials 1000000 --max-showings 3")
+      == refused("the budget is 1000000 trials, but the showing limits allow at most 6.")
+    expect design("--trials 4 --max-showings 1000001").exit_code == 0
+  })
+}
+
+test "other mistakes in the options aren't blamed on the cap" with scenarios {
+  (options, message) = each(
+    ("--trials 4 --sessions 5", "there are more sessions than trials"),
+    ("--trials 4 --sessions 0", "--sessions: should be a count of at least 1"),
+    ("--trials many", "--trials has to be an integer"),
+  )
+  with_tool(() => {
+    expect design(options)
+      == CommandResult { exit_code: 2, stderr: "facepairs: {message} (see --help)\n" }
+  })
+}
+
 test "whatever fails, the lists are the old ones or the new ones" with scenarios {
   with_tool(() => check_all_or_nothing("faces guesses --trials 4 -o lists"))
 }

@@ -1,0 +1,16 @@
+#!/bin/sh
+# Runs the built program, $PROGRAM, on the largest budget, and on one trial more.
+set -e
+
+printf 'face,wrinkles\na,0\nb,1\n' > faces.csv
+printf 'feature,guess\nwrinkles,0\n' > guesses.csv
+
+"$PROGRAM" faces.csv guesses.csv --trials 1000000 --out lists.csv > summary
+test "$(wc -l < lists.csv)" -eq 1000001
+
+code=0
+"$PROGRAM" faces.csv guesses.csv --trials 1000001 --out more.csv > summary 2> err || code=$?
+test "$code" = 2
+grep -qw 1000000 err
+test ! -s summary
+test ! -e more.csv
