@@ -129,8 +129,8 @@ fn explain_failure(catalog: Catalog, face_axes: Axes, limits: [Size], request: R
   proved require request.budget <= most_trials(limits)
 
   for at, feature in catalog.features {
-    usual = catalog.usual(at) else panic("a feature that has an axis varies")
-    if face_axes.scales[at] > most_gaps * usual.gap { return :lost_to_rounding(feature) }
+    gap = catalog.usual_gap(at) else panic("a feature that has an axis varies")
+    if face_axes.scales[at] > most_gaps * gap { return :lost_to_rounding(feature) }
   }
 
   zeros = List.filled(catalog.features.size, 0.0)

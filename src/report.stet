@@ -3,6 +3,7 @@ import csv
 import printf
 import unicode
 import ./axes { Tangle }
+import ./far_off
 import ./plan { Plan, Refusal, Request }
 import ./rules
 import ./sessions { Trial }
@@ -57,7 +58,12 @@ pub fn summary(catalog: Catalog, guesses: [F64], request: Request, plan: Plan) -
 
 // One face with a missing-value code in several features makes them seem to move together.
 fn stray_face_note(catalog: Catalog, tangles: [Tangle]) -> Text? {
-  name = try tangles.filter_map(tangle => catalog.far_face(tangle)).first()
+  far_faces = far_off.far_faces(catalog)
+  suspects = tangles.filter_map(tangle => {
+    far_faces.first_where(far => tangle.all(feature => far.features.has(feature)))?.face
+  })
+
+  name = catalog.faces[try suspects.first()].name
   "Face {in_words([name])} is far from the others, which may be the cause. "
     + "Check it for stray values.\n"
 }

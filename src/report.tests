@@ -54,3 +54,12 @@ test "whichever face tangles the features by its stray values, it's named" (
 
   expect text.contains("Face \"f{stray}\" is far from the others")
 }
+
+// In both features, the middle is 2 and the usual distance is 1.
+test "a tangle is blamed on the first face that's far off in all of its features" {
+  others: List<List<F64>> = [0.0, 1.0, 1.0, 1.0, 2.0, 3.0, 3.0].map(value => [value, value])
+  tangles: List<Tangle> = [["a", "b"]]
+  expect stray_face_note(catalog_of(others + [[12.0, 12.0], [12.0, 99.0]]), tangles) is none
+  expect stray_face_note(catalog_of(others + [[2.0, 99.0], [13.0, 13.0], [99.0, 99.0]]), tangles)
+    == "Face \"f8\" is far from the others, which may be the cause. Check it for stray values.\n"
+}

@@ -32,32 +32,13 @@ pub fn Catalog.limits(self, default_limit: Size?, budget: Size) -> List<Size> {
   @faces.map(face => face.limit else default_limit else budget)
 }
 
-// A feature's median, and a small but usual distance from it. A few stray values move neither.
-pub data Usual { value: F64, gap: F64 }
-
-// Returns none if the feature is the same in every face.
-pub fn Catalog.usual(self, feature: Size) -> Usual? {
+// A small but usual distance from a feature's median, which a few stray values don't move. Returns
+// none if the feature is the same in every face.
+pub fn Catalog.usual_gap(self, feature: Size) -> F64? {
   values = @faces.map(face => face.values[feature]).sorted_by(value => value)
   value = values[values.size / 2]
   gaps = values.map(other => (other - value).abs()).filter(gap => gap > 0.0).sorted_by(gap => gap)
-  Usual { value, gap: try gaps.get(gaps.size / 4) }
-}
-
-// Some 15 standard deviations, for a feature with a bell curve.
-const far_gaps = 50.0
-
-// The first face that's far from the usual value of every one of these features.
-pub fn Catalog.far_face(self, features: [Text]) -> Text? {
-  var far = @faces.map(_ => true)
-  for at, feature in @features {
-    if not features.has(feature) { continue }
-    usual = try @usual(at)
-    for index, face in @faces {
-      if (face.values[at] - usual.value).abs() <= far_gaps * usual.gap { far[index] = false }
-    }
-  }
-
-  @faces[try far.find(true)].name
+  gaps.get(gaps.size / 4)
 }
 
 // Reads a table with a row for each face. Every column but its name and its limit is a feature.
