@@ -56,6 +56,24 @@ If the faces can't tell some features apart, it names them and makes no design:
       "wrinkles" and "gray_hair" can't be told apart: each follows from the other.
     Add faces that vary each feature by itself, or leave out the last feature on each line.
 
+## Far-off values
+
+The search favors extreme faces, so one slip in the faces file can take much of the budget, and make
+a standard error look far too small. If there's a design, the summary ends with a line for each face
+that has a far-off value. With f04's jaw_mm typed as 11.1 in the example, and no `--max-showings`:
+
+    Warning: face "f04" is far from the others in "jaw_mm", and is in 39 of 120 trials.
+    Check for a typing slip or a code for a missing value.
+
+A value is far off if it's more than 10 usual distances from its feature's middle. The middle is the
+median of the feature's values, and the usual distance is the median of the faces' distances from
+the middle, leaving out distances of 0. A median of an even count is the lower of the two middle
+numbers. Faces with a limit of 0 don't count.
+
+The value may be real, so the lists, the figures and the exit code are the same as with no warning.
+The rule can miss a small slip, such as 131 for 113, and can flag a real value of a skewed feature.
+It can also miss a large one in a feature that hardly varies, such as a lone 999 among zeros.
+
 ## What the numbers mean
 
 The model is that the left face is called older with probability `p = 1 / (1 + exp(-b·d))`, where

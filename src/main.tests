@@ -31,6 +31,8 @@ fn refused(reason: Str) -> CommandResult {
   CommandResult { exit_code: 1, stderr: "facepairs: no design was made: {reason}\n" }
 }
 
+const far_off_advice = "Check for a typing slip or a code for a missing value."
+
 // The diagonals, 8 times each, give the information matrix [[4, 0], [0, 16]].
 test "a square's diagonals are chosen, with the errors that they should have" with scenarios {
   with_tool(() => {
@@ -374,7 +376,12 @@ test "a face with a missing-value code in every feature is named as the likely c
       """)
 
     write_file("faces", others + "ed,999,999\n")
-    expect design("--trials 20").stdout.ends_with("which inflates their errors.\n\n{note}\n")
+    summary = design("--trials 20").stdout
+    shown = saved_rows().count(row => row.has("ed"))
+    expect summary.ends_with(
+      "which inflates their errors.\n\n{note}\n\nWarning: face \"ed\" is far from the others in "
+        + "\"しわ\" and \"gray\", and is in {shown} of 20 trials.\n{far_off_advice}\n"
+    )
   })
 }
 
@@ -389,5 +396,223 @@ test "the advice says which features to leave out" with scenarios {
         "a" and "c" can't be told apart: each follows from the other.
       Add faces that vary each feature by itself, or leave out the last feature on each line.
       """)
+  })
+}
+
+fn expect_summary(faces: Str, guesses: Str, options: Str, summary: Str) {
+  with_tool(() => {
+    write_file("faces", faces)
+    write_file("guesses", guesses)
+    expect design(options) == CommandResult { stdout: summary }
+  })
+}
+
+test "a typing slip is warned of, with the trials that it took" with scenarios {
+  expect_summary(
+    "face,jaw_mm\na,11.1\nb,116\nc,120\nd,123\ne,125\nf,131\n",
+    "feature,guess\njaw_mm,0\n",
+    "--trials 10",
+    """
+      Trials                   10
+      Sessions                 1
+      Different pairs          1
+      Faces used               2 of 6
+      Most showings of a face  10
+      D-efficiency             at least 99.9%
+
+      Feature  Guess  Standard error
+      jaw_mm       0        0.005275
+
+      Warning: face "a" is far from the others in "jaw_mm", and is in 10 of 10 trials.
+      Check for a typing slip or a code for a missing value.
+
+      """,
+  )
+}
+
+test "a value at exactly 10 usual distances gets no warning" with scenarios {
+  expect_summary(
+    "face,jaw_mm\na,116\nb,120\nc,118\nd,123\ne,125\nf,160\n",
+    "feature,guess\njaw_mm,0\n",
+    "--trials 10",
+    """
+      Trials                   10
+      Sessions                 1
+      Different pairs          1
+      Faces used               2 of 6
+      Most showings of a face  10
+      D-efficiency             at least 99.9%
+
+      Feature  Guess  Standard error
+      jaw_mm       0         0.01437
+
+      """,
+  )
+}
+
+test "a value just beyond 10 usual distances gets a warning" with scenarios {
+  expect_summary(
+    "face,jaw_mm\na,116\nb,120\nc,118\nd,123\ne,125\nf,161\n",
+    "feature,guess\njaw_mm,0\n",
+    "--trials 10",
+    """
+      Trials                   10
+      Sessions                 1
+      Different pairs          1
+      Faces used               2 of 6
+      Most showings of a face  10
+      D-efficiency             at least 99.9%
+
+      Feature  Guess  Standard error
+      jaw_mm       0         0.01405
+
+      Warning: face "f" is far from the others in "jaw_mm", and is in 10 of 10 trials.
+      Check for a typing slip or a code for a missing value.
+
+      """,
+  )
+}
+
+test "each far-off face gets a line, even if it's in no trial" with scenarios {
+  expect_summary(
+    "face,glasses\na,999\nb,0\nc,0\nd,0\ne,1\nf,1\ng,1\nh,999\n",
+    "feature,guess\nglasses,1\n",
+    "--trials 3 --max-showings 1",
+    """
+      Trials                   3
+      Sessions                 1
+      Different pairs          3
+      Faces used               6 of 8
+      Most showings of a face  1
+      D-efficiency             at least 99.9%
+
+      Feature  Guess  Standard error
+      glasses      1           1.302
+
+      Warning: face "a" is far from the others in "glasses", and is in 0 of 3 trials.
+      Warning: face "h" is far from the others in "glasses", and is in 0 of 3 trials.
+      Check for a typing slip or a code for a missing value.
+
+      """,
+  )
+}
+
+test "a rare value isn't far off, and nor is a face that may not be shown" with scenarios {
+  expect_summary(
+    "face,beard,max_showings\na,0,1\nb,0,1\nc,0,1\nd,0,1\ne,1,4\nf,999,0\n",
+    "feature,guess\nbeard,0\n",
+    "--trials 4",
+    """
+      Trials                   4
+      Sessions                 1
+      Different pairs          4
+      Faces used               5 of 5
+      Most showings of a face  4
+      D-efficiency             at least 99.9%
+
+      Feature  Guess  Standard error
+      beard        0               1
+
+      """,
+  )
+}
+
+test "the warning comes after the note on tangled features" with scenarios {
+  expect_summary(
+    "face,wrinkles,gray_hair\na,0,0\nb,1,0\nc,0,1\nd,1,1\ne,999,999\n",
+    "feature,guess\nwrinkles,1\ngray_hair,-1.5\n",
+    "--trials 4 --max-showings 2",
+    """
+      Trials                   4
+      Sessions                 1
+      Different pairs          2
+      Faces used               4 of 5
+      Most showings of a face  2
+      D-efficiency             at least 99.9%
+
+      Feature    Guess  Standard error
+      wrinkles       1           1.522
+      gray_hair   -1.5           1.522
+
+      Warning: these faces barely tell "wrinkles" and "gray_hair" apart, which inflates their errors.
+
+      Face "e" is far from the others, which may be the cause. Check it for stray values.
+
+      Warning: face "e" is far from the others in "wrinkles" and "gray_hair", and is in 0 of 4 trials.
+      Check for a typing slip or a code for a missing value.
+
+      """,
+  )
+}
+
+test "a far-off face that tangles nothing gets just the warning" with scenarios {
+  expect_summary(
+    "face,wrinkles,gray_hair\na,0,0\nb,1,0\nc,0,1\nd,1,1\ne,20,20\n",
+    "feature,guess\nwrinkles,1\ngray_hair,1\n",
+    "--trials 4 --max-showings 2",
+    """
+      Trials                   4
+      Sessions                 1
+      Different pairs          2
+      Faces used               4 of 5
+      Most showings of a face  2
+      D-efficiency             at least 99.9%
+
+      Feature    Guess  Standard error
+      wrinkles       1             1.3
+      gray_hair      1             1.3
+
+      Warning: face "e" is far from the others in "wrinkles" and "gray_hair", and is in 0 of 4 trials.
+      Check for a typing slip or a code for a missing value.
+
+      """,
+  )
+}
+
+// Up to three of twelve faces get stray values. The others' values are all from 0 to 3.
+test "just the far-off faces are named, with their trials in the saved lists" (
+  strays: [[Bool; 3]; 3],
+  seed: u16,
+) with scenarios {
+  var sample = Sample {
+    rows: List.filled_by(12, at => [F64(at % 2), F64(at % 3), F64(at % 4)]),
+    guesses: [0.0, 0.0, F64(seed % 2)],
+  }
+
+  faces = [0, 1, 2].map(at => 4 * at + seed % 4)
+  for at, face in faces {
+    for feature, is_stray in strays[at] {
+      if is_stray {
+        sample.rows[face][feature] = if at == feature { -99.0 } else { 99.0 }
+      }
+    }
+  }
+
+  with_tool(() => {
+    limits = List.filled_by(12, at => Size(2 + at))
+    outcome = outcome_of(sample, limits, "--trials 20 --sessions 3 --seed {seed}")
+    expect_true_to_lists(outcome, sample, limits, 20)
+
+    var expected = List<Text>()
+    for at, face in faces {
+      features = match strays[at] {
+        [false, false, false] => continue
+        [true, false, false] => `"a"`
+        [false, true, false] => `"b"`
+        [false, false, true] => `"c"`
+        [true, true, false] => `"a" and "b"`
+        [true, false, true] => `"a" and "c"`
+        [false, true, true] => `"b" and "c"`
+        [true, true, true] => `"a", "b" and "c"`
+      }
+
+      expected.push(
+        "Warning: face \"f{face}\" is far from the others in {features}, and is in "
+          + "{outcome.pairs.count(pair => pair.has(face))} of 20 trials."
+      )
+    }
+
+    expect outcome.lines.filter(line => line.starts_with("Warning: face")) == expected
+    expect outcome.lines.count(line => line == far_off_advice) == min(expected.size, 1)
   })
 }

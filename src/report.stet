@@ -3,7 +3,7 @@ import csv
 import printf
 import unicode
 import ./axes { Tangle }
-import ./far_off
+import ./far_off { FarFace }
 import ./plan { Plan, Refusal, Request }
 import ./rules
 import ./sessions { Trial }
@@ -53,7 +53,33 @@ pub fn summary(catalog: Catalog, guesses: [F64], request: Request, plan: Plan) -
   }
 
   if stray_face_note(catalog, plan.near_tangles) is some(note) { paragraphs.push(note) }
+  if far_off_warning(catalog, plan.trials) is some(warning) { paragraphs.push(warning) }
   paragraphs.join("\n")
+}
+
+fn far_off_warning(catalog: Catalog, trials: [Trial]) -> Text? {
+  far_faces = far_off.far_faces(catalog)
+  if far_faces.is_empty() { return none }
+
+  shown = trials_by_face(trials, catalog.faces.size)
+  lines = far_faces.map(far => far_off_line(catalog, far, shown[far.face], trials.size))
+  lines.join("") + "Check for a typing slip or a code for a missing value.\n"
+}
+
+fn far_off_line(catalog: Catalog, far: FarFace, shown: Int, trial_count: Int) -> Text {
+  "Warning: face {in_words([catalog.faces[far.face].name])} is far from the others in "
+    + "{in_words(far.features)}, and is in {shown} of {trial_count} trials.\n"
+}
+
+// How many trials show each face.
+fn trials_by_face(trials: [Trial], face_count: Size) -> List<Int> {
+  var shown = List.filled(face_count, 0)
+  for trial in trials {
+    shown[trial.pair.left] += 1
+    shown[trial.pair.right] += 1
+  }
+
+  shown
 }
 
 // One face with a missing-value code in several features makes them seem to move together.
@@ -69,20 +95,15 @@ fn stray_face_note(catalog: Catalog, tangles: [Tangle]) -> Text? {
 }
 
 fn overview(catalog: Catalog, request: Request, plan: Plan) -> Text {
-  var shown = Map<Size, Int>()
-  for trial in plan.trials {
-    shown.increment(trial.pair.left)
-    shown.increment(trial.pair.right)
-  }
-
-  most_shown = shown.values().max() else panic("a plan has at least one trial")
+  shown = trials_by_face(plan.trials, catalog.faces.size)
+  most_shown = shown.max() else panic("there's at least one face")
   pair_count = Set.of(plan.trials.map(trial => trial.pair.unordered())).size
   unicode.format_table(
     [
       ["Trials", "{plan.trials.size}"],
       ["Sessions", "{request.session_count}"],
       ["Different pairs", "{pair_count}"],
-      ["Faces used", "{shown.size} of {catalog.faces.size}"],
+      ["Faces used", "{shown.count(times => times > 0)} of {catalog.faces.size}"],
       ["Most showings of a face", "{most_shown}"],
       ["D-efficiency", "at least {percent_rounded_down(plan.efficiency_bound)}"],
     ],
