@@ -116,6 +116,12 @@ and limits, and from the same pairs that are saved. They reach the summary uncha
 succeeds prints that summary and nothing else. Their arithmetic, and how the summary writes them,
 are only tested.
 
+**Proved of the far-off warning:** if any value is judged to be far off, the summary ends with a
+line for each face that has one and for no other, in order. Each line is made from just that face's
+far-off features, and from the number of saved trials that show it. The lists and the figures are
+those of the plan, which is finished before the warning is worked out. Judging whether a value is
+far off, and the wording of a line, are only tested.
+
 **Proved of your files:** only `--out` is written, at most once and by an atomic save, and only
 after it was found to be neither input. A run that ends with exit code 1 or 2 has written no file.
 
@@ -127,6 +133,8 @@ of the rounding in the figures is within a millionth. Otherwise there's no desig
   differ only in case.
 - Which features are named as inseparable, against exact arithmetic, and on both sides of the
   tolerances for a refusal and for a warning.
+- Which values are far off, against exact arithmetic and on both sides of 10 usual distances.
+- That 1000000 trials are allowed, and more are refused.
 - The printed standard errors, against the textbook's formulas applied to the saved lists.
 - That the printed efficiency is never above the true one, against trying every design of small
   studies, against bounds worked out by hand, and against better designs of larger studies. The

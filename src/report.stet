@@ -6,7 +6,7 @@ import ./axes { Tangle }
 import ./far_off { FarFace }
 import ./plan { Plan, Refusal, Request }
 import ./rules
-import ./sessions { Trial }
+import ./sessions { Trial, times_shown }
 import ./study { Catalog }
 
 pub const byte_order_mark = "\u{feff}"
@@ -42,6 +42,10 @@ pub fn session_lists(catalog: Catalog, trials: [Trial], has_mark: Bool) -> Text 
 }
 
 pub fn summary(catalog: Catalog, guesses: [F64], request: Request, plan: Plan) -> Text {
+  claim if far_off_warning(catalog, plan.trials) is some(warning) {
+    result.ends_with("\n" + warning)
+  }
+
   var paragraphs: List<Text> = [
     overview(catalog, request, plan),
     errors_table(catalog, guesses, plan),
@@ -57,13 +61,35 @@ pub fn summary(catalog: Catalog, guesses: [F64], request: Request, plan: Plan) -
   paragraphs.join("\n")
 }
 
+const far_off_advice = "Check for a typing slip or a code for a missing value.\n"
+
 fn far_off_warning(catalog: Catalog, trials: [Trial]) -> Text? {
+  require every trial in trials { trial.pair.left != trial.pair.right }
+  claim (result is none) == far_off.far_faces(catalog).is_empty()
+
+  // There's a line for each far-off face and no other, with the number of trials that show it.
+  claim if result is some(warning) {
+    warning
+      == far_off.far_faces(catalog).flat_map(
+        far => far_off_line(catalog, far, times_shown(trials, far.face), trials.size).bytes
+      ) + far_off_advice
+  }
+
   far_faces = far_off.far_faces(catalog)
   if far_faces.is_empty() { return none }
 
   shown = trials_by_face(trials, catalog.faces.size)
-  lines = far_faces.map(far => far_off_line(catalog, far, shown[far.face], trials.size))
-  lines.join("") + "Check for a typing slip or a code for a missing value.\n"
+  var lines = ""
+  for at, far in far_faces {
+    invariant lines == far_faces[..at].flat_map(
+      done => far_off_line(catalog, done, times_shown(trials, done.face), trials.size).bytes
+    )
+
+    prove shown[far.face] == times_shown(trials, far.face)
+    lines.add(far_off_line(catalog, far, shown[far.face], trials.size))
+  }
+
+  lines + far_off_advice
 }
 
 fn far_off_line(catalog: Catalog, far: FarFace, shown: Int, trial_count: Int) -> Text {
@@ -73,6 +99,10 @@ fn far_off_line(catalog: Catalog, far: FarFace, shown: Int, trial_count: Int) ->
 
 // How many trials show each face.
 fn trials_by_face(trials: [Trial], face_count: Size) -> List<Int> {
+  require every trial in trials { trial.pair.left != trial.pair.right }
+  claim result.size == face_count
+  claim every face in 0..face_count { result[face] == times_shown(trials, face) }
+
   var shown = List.filled(face_count, 0)
   for trial in trials {
     shown[trial.pair.left] += 1
