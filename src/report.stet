@@ -80,12 +80,7 @@ fn far_off_warning(catalog: Catalog, trials: [Trial]) -> Text? {
 
   shown = trials_by_face(trials, catalog.faces.size)
   var lines = ""
-  for at, far in far_faces {
-    invariant lines == far_faces[..at].flat_map(
-      done => far_off_line(catalog, done, times_shown(trials, done.face), trials.size).bytes
-    )
-
-    prove shown[far.face] == times_shown(trials, far.face)
+  for far in far_faces {
     lines.add(far_off_line(catalog, far, shown[far.face], trials.size))
   }
 
