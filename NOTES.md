@@ -21,11 +21,11 @@ None.
 - A budget of more than 1000000 trials is a mistake in the input. There's no cap on faces.
 - A showing limit covers the whole study, a pair may be shown more than once, and every feature
   counts alike.
-- Features can't be told apart if one is a linear function of others to within about a millionth of
-  its spread, or to within rounding. That includes a feature that never varies, and groups of three
-  or more. Within about 5%, there's a design and a warning. The spread is over all the faces, so one
-  with stray values can cause either. The message then names the first face that's far off in every
-  feature of a group.
+- Features can't be told apart if one is a linear function of others to within about 1.4 millionths
+  of its spread, or to within rounding. That includes a feature that never varies, and groups of
+  three or more. Within about 7%, there's a design and a warning. The spread is over all the faces,
+  so one with stray values can cause either. The message then names the first face that's far off in
+  every feature of a group.
 - A design is also refused if there are fewer trials than features, if the limits can't fill the
   budget, or if the guesses make the answers so certain that some effect's error can't be worked out.
   Short of that, there's a design, however large its errors. If the search finds no design for

@@ -56,6 +56,15 @@ If the faces can't tell some features apart, it names them and makes no design:
       "wrinkles" and "gray_hair" can't be told apart: each follows from the other.
     Add faces that vary each feature by itself, or leave out the last feature on each line.
 
+A rounded copy of a feature, such as a length in cm and again in inches, is judged by how far it is
+from an exact copy. That's the standard deviation of what's left after the best straight-line fit,
+as a share of the copy's own standard deviation.
+
+- Within about 1.4 millionths, as when it's right to seven digits or so, it's refused as above.
+- Otherwise, within about 7% (a correlation of 0.9975 or more), there's a design and a warning that
+  the faces barely tell the two apart. Their standard errors may be huge.
+- A rougher copy gets a design and no warning.
+
 ## Far-off values
 
 The search favors extreme faces, so one slip in the faces file can take much of the budget, and make

@@ -68,6 +68,16 @@ test "there's a warning within 5% of their spread, and none at 10%" {
   expect near_tangles(catalog_of(nearly_tangled(0.1, group, turn).0)).is_empty()
 }
 
+// Both features' tolerances count, so these are `same_within` and `close_within` times root 2.
+test "a copy is refused within 1.4 millionths and warned of within 7%, as README.md says" {
+  turn = each(0..3)
+  (rows, tangle) = nearly_tangled(1.4e-6, 2, turn)
+  expect tangles_of(rows) == [tangle.join(" ")]
+  expect tangles_of(nearly_tangled(1.45e-6, 2, turn).0).is_empty()
+  expect near_tangles(catalog_of(nearly_tangled(0.07, 2, turn).0)) == [tangle]
+  expect near_tangles(catalog_of(nearly_tangled(0.072, 2, turn).0)).is_empty()
+}
+
 type Level = Int where -1 <= it <= 1
 
 // Whether some mix of just these three features is the same in every face, in exact arithmetic.
