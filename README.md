@@ -129,7 +129,7 @@ are only tested.
 line for each face that has one and for no other, in order. Each line is made from just that face's
 far-off features, and from the number of saved trials that show it. The lists and the figures are
 those of the plan, which is finished before the warning is worked out. Judging whether a value is
-far off, and the wording of a line, are only tested.
+far off, the wording of a line, and that there's no such warning otherwise, are only tested.
 
 **Proved of your files:** only `--out` is written, at most once and by an atomic save, and only
 after it was found to be neither input. A run that ends with exit code 1 or 2 has written no file.
