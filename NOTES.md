@@ -9,11 +9,12 @@ None.
 3. No face is shown more often than its limit.
 4. If these faces can't tell some features apart, I'm told which, and I get no design.
 5. The standard errors are those of the lists that I was given, in my features' own units.
-6. The efficiency that's reported is never more than the design really has.
+6. The efficiency that's reported is never more than the design really has, under my session rules.
 7. A run that's refused or cut short spoils neither my input nor my earlier lists.
 8. Whenever I get a design, every face with a far-off value is named, with the true number of trials
    that show it, and no other face is.
 9. A warning never changes my lists or their figures.
+10. Every session in my saved lists keeps every session rule that I gave. Otherwise I get no lists.
 
 ## Other rules
 - A value is far off if it's more than 10 usual distances from its feature's median, among the faces
@@ -33,9 +34,16 @@ None.
 - A design is refused, and the feature named, if rounding could move the reported figures by more
   than a millionth. That takes values of about a billion times the differences that matter, or less
   if features are also hard to tell apart. A far-off face does the design no harm short of that.
-- Sessions differ in length by at most one trial, with the longer ones first, and share each pair's
-  repeats evenly. There can't be more sessions than trials.
-- The order in a session is random, so a face or a pair may come twice in a row.
+- The session rules are `--unique-pairs`, `--max-per-session` and `--gap`. `--gap 0` is no rule, so
+  it changes no list and is named in no message.
+- After the refusals for tangled features and for the budget comes the one for a session that's
+  longer than a rule allows with these faces. It names the first such rule, in the order above.
+- If the search finds no design within the session rules, it says that, and names them. The guesses
+  or a feature's values are blamed only if they also leave no design without the rules.
+- Sessions differ in length by at most one trial, with the longer ones first. With no session rule,
+  they share each pair's repeats evenly. There can't be more sessions than trials.
+- The order in a session is random within the session rules, so without `--gap` a face may come
+  twice in a row.
 - At every point in the lists, each face has been on the left as often as on the right, give or take
   one. The model has no term for a preference for one side.
 - Two faces' names can't differ only in case or in Unicode composition. Two faces may have the same
