@@ -3,6 +3,7 @@ import random
 import ./axes
 import ./design { Pair }
 import ./model { Model }
+import ./session_rules { SessionRules }
 import ./study { Catalog }
 
 fn feature_name(at: Size) -> Text { "{Char(u8('a' + at))}" }
@@ -116,4 +117,44 @@ fn Sample.best_completion(
   }
 
   best
+}
+
+// Whether one session keeps the rules, in the ticket's own words.
+pub fn is_fair_session(pairs: [Pair], rules: SessionRules) -> Bool {
+  for at, pair in pairs {
+    for earlier, other in pairs[..at] {
+      if rules.unique_pairs and (other == pair or other == pair.flipped()) { return false }
+      between = at - earlier - 1
+      if between < rules.gap and (other.has(pair.left) or other.has(pair.right)) { return false }
+    }
+
+    for face in [pair.left, pair.right] {
+      if rules.max_per_session is some(most) and pairs.count(each => each.has(face)) > most {
+        return false
+      }
+    }
+  }
+
+  true
+}
+
+type UpToThree = Int where 0 <= it <= 3
+
+// Session rules that are small enough to matter, for a test to generate.
+pub data SmallRules { unique_pairs: Bool, most: UpToThree, gap: UpToThree }
+
+pub fn SmallRules.rules(self) -> SessionRules {
+  SessionRules {
+    unique_pairs: @unique_pairs,
+    max_per_session: if @most > 0 { @most } else { none },
+    gap: @gap,
+  }
+}
+
+// Every session of this length that keeps the rules.
+pub fn fair_sessions(face_count: Size, length: Size, rules: SessionRules) -> List<List<Pair>> {
+  if length == 0 { return [[]] }
+  fair_sessions(face_count, length - 1, rules)
+    .flat_map(start => all_pairs(face_count).map(pair => start + [pair]))
+    .filter(pairs => is_fair_session(pairs, rules))
 }

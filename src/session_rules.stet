@@ -1,0 +1,96 @@
+// The rules on what one volunteer sees, which hold in each session by itself.
+import ./design { Pair }
+import ./sessions { Trial }
+
+pub type PerSession = Int where it >= 1, "should be a count of at least 1"
+pub type Gap = Int where it >= 0, "should be a count of at least 0"
+
+pub data SessionRules {
+  unique_pairs: Bool = false,
+  max_per_session: PerSession? = none,
+  gap: Gap = 0,
+}
+
+// In the order in which they're named.
+pub table Rule    | option: Str {
+  unique_pairs    | "--unique-pairs"
+  max_per_session | "--max-per-session"
+  gap             | "--gap"
+}
+
+pub fn SessionRules.has(self, rule: Rule) -> Bool {
+  match rule {
+    :unique_pairs => @unique_pairs
+    :max_per_session => @max_per_session is not none
+    :gap => @gap > 0
+  }
+}
+
+pub fn SessionRules.is_empty(self) -> Bool {
+  not @has(:unique_pairs) and not @has(:max_per_session) and not @has(:gap)
+}
+
+// A rule that a session is too long for, and the most trials that it allows.
+pub data Overrun { rule: Rule, longest: i128 }
+
+// The first rule that no session of this length can keep, whichever of the faces it shows.
+pub fn SessionRules.overrun(self, face_count: Size, length: Size) -> Overrun? {
+  faces = i128(face_count)
+  pair_count = faces * (faces - 1) / 2
+  if @unique_pairs and length > pair_count {
+    return Overrun { rule: :unique_pairs, longest: pair_count }
+  }
+
+  if @max_per_session is some(most) and length > faces * most / 2 {
+    return Overrun { rule: :max_per_session, longest: faces * most / 2 }
+  }
+
+  // Any `gap + 1` trials in a row have to show different faces.
+  if @gap > 0 and @gap >= faces / 2 and length > faces / 2 {
+    return Overrun { rule: :gap, longest: faces / 2 }
+  }
+
+  none
+}
+
+// Checks finished lists, in running order. It shares nothing with the search that made them.
+pub fn SessionRules.are_kept_by(self, trials: [Trial]) -> Bool {
+  if @unique_pairs and not has_unique_pairs(trials) { return false }
+  if @max_per_session is some(most) and not shows_at_most(trials, most) { return false }
+  @gap == 0 or has_gap(trials, @gap)
+}
+
+fn has_unique_pairs(trials: [Trial]) -> Bool {
+  var seen = Set<(Size, Pair)>()
+  for trial in trials {
+    if not seen.add((trial.session, trial.pair.unordered())) { return false }
+  }
+
+  true
+}
+
+fn shows_at_most(trials: [Trial], most: PerSession) -> Bool {
+  var shown = Map<(Size, Size), Int>()
+  for trial in trials {
+    shown.increment((trial.session, trial.pair.left))
+    shown.increment((trial.session, trial.pair.right))
+  }
+
+  shown.all((_, times) => times <= most)
+}
+
+fn has_gap(trials: [Trial], gap: Gap) -> Bool {
+  var last_shown = Map<(Size, Size), Size>()
+  for at, trial in trials {
+    // Another session's trials mustn't count toward a gap.
+    if at > 0 and trial.session < trials[at - 1].session { return false }
+    left = (trial.session, trial.pair.left)
+    right = (trial.session, trial.pair.right)
+    if last_shown.get(left) is some(earlier) and at - earlier <= gap { return false }
+    if last_shown.get(right) is some(earlier) and at - earlier <= gap { return false }
+    last_shown[left] = at
+    last_shown[right] = at
+  }
+
+  true
+}
