@@ -120,6 +120,7 @@ fn Design.add(edit self, pair: Pair) {
 pub type Exchange =
   | replace(at: Size, pair: Pair)       // Show another pair in one trial.
   | trade(at: Size, other: Size, Side)  // Trade the right face of `at` for a face of `other`.
+  | swap(at: Size, other: Size)         // Let two trials change places.
 
 pub type Side = left | right
 
@@ -140,6 +141,7 @@ pub fn Design.allows(self, exchange: Exchange) -> Bool {
       (first, second) = traded(@trials[at], @trials[other], side)
       at != other and first.left != first.right and second.left != second.right
     }
+    :swap(at, other) => at != other
   }
 }
 
@@ -161,5 +163,13 @@ pub fn Design.exchange(edit self, exchange: Exchange) {
       @trials[at] = first
       @trials[other] = second
     }
+    :swap(at, other) => @trials.swap(at, other)
   }
+}
+
+// Puts each pair's repeats next to each other.
+pub fn Design.sort(edit self) {
+  claim @trials.size == old @trials.size and @limits == old @limits
+
+  @trials.sort_by(pair => (pair.unordered().left, pair.unordered().right))
 }

@@ -182,6 +182,7 @@ fn changes(design: Design, exchange: Exchange) -> List<Change> {
         Change { pair: design.trials[other], count: -1.0 },
       ]
     }
+    :swap(_, _) => []
   }
 }
 

@@ -1,0 +1,144 @@
+// A design whose trials have their places in the sessions, and the clashes with the session rules
+// that this brings. With s sessions, trial `at` is in session `at % s`, and `at + s` runs next.
+import random
+import ./design { Design, Exchange, Pair }
+import ./session_rules { SessionRules }
+
+pub type Timetable {
+  pub readonly design: Design,
+  pub readonly session_count: Size,
+  rules: SessionRules,
+  is_placed: List<Bool>,           // A trial that isn't placed clashes with nothing.
+  shown: Map<(Size, Size), Size>,  // The placed trials, by session and face.
+  met: Map<(Size, Pair), Size>,    // The placed trials, by session and pair.
+}
+
+// Shares each pair's repeats evenly among the sessions, in a random order. No trial is placed yet.
+pub fn Timetable.deal(
+  take design: Design,
+  rules: SessionRules,
+  session_count: Size,
+  edit rng: random.Rng,
+) -> Timetable {
+  design.sort()
+  for at in 0..design.trials.size {
+    design.exchange(:swap(at, at - session_count * rng.below(at / session_count + 1)))
+  }
+
+  is_placed = List.filled(design.trials.size, false)
+  Timetable { design, session_count, rules, is_placed, shown: Map(), met: Map() }
+}
+
+// Any trial of the same session.
+pub fn Timetable.random_mate(self, at: Size, edit rng: random.Rng) -> Size {
+  session = at % @session_count
+  session + @session_count * rng.below((@design.trials.size - session).ceil_div(@session_count))
+}
+
+// Places a trial, and returns how many clashes that adds.
+pub fn Timetable.place(edit self, at: Size) -> Int {
+  require not @is_placed[at]
+
+  (session, pair) = (at % @session_count, @design.trials[at])
+  var clashes = @close_showings(at)
+  if @rules.unique_pairs and count_in(edit @met, (session, pair.unordered())) > 1 { clashes += 1 }
+  if @rules.max_per_session is some(most) {
+    for face in [pair.left, pair.right] {
+      if count_in(edit @shown, (session, face)) > most { clashes += 1 }
+    }
+  }
+
+  @is_placed[at] = true
+  clashes
+}
+
+// Undoes `place`, and returns how many clashes that removes.
+pub fn Timetable.lift(edit self, at: Size) -> Int {
+  require @is_placed[at]
+
+  (session, pair) = (at % @session_count, @design.trials[at])
+  var clashes = @close_showings(at)
+  if @rules.unique_pairs and count_out(edit @met, (session, pair.unordered())) > 1 { clashes += 1 }
+  if @rules.max_per_session is some(most) {
+    for face in [pair.left, pair.right] {
+      if count_out(edit @shown, (session, face)) > most { clashes += 1 }
+    }
+  }
+
+  @is_placed[at] = false
+  clashes
+}
+
+// Returns the new count.
+fn count_in<K: Key + Plain>(edit counts: Map<K, Size>, key: K) -> Size {
+  from key
+
+  edit count = counts.get_or_insert(key, 0)
+  count += 1
+  count
+}
+
+// Returns the old count.
+fn count_out<K: Key + Plain>(edit counts: Map<K, Size>, key: K) -> Size {
+  from key
+
+  count = counts.swap_remove(key) else panic("it was counted in")
+  if count > 1 { counts[key] = count - 1 }
+  count
+}
+
+// The first and the last of the session's trials that are too close to this one to share a face.
+fn Timetable.reach(self, at: Size) -> (Size, Size) {
+  before = min(@rules.gap, at / @session_count)
+  after = min(@rules.gap, (@design.trials.size - 1 - at) / @session_count)
+  (at - before * @session_count, at + after * @session_count)
+}
+
+// How often the placed trials that are too close to this one show one of its faces.
+fn Timetable.close_showings(self, at: Size) -> Int {
+  pair = @design.trials[at]
+  (first, last) = @reach(at)
+  var showings = 0
+  for other in first..=last by @session_count {
+    if other == at or not @is_placed[other] { continue }
+    if @design.trials[other].has(pair.left) { showings += 1 }
+    if @design.trials[other].has(pair.right) { showings += 1 }
+  }
+
+  showings
+}
+
+pub fn Timetable.has_clash(edit self, at: Size) -> Bool {
+  _ = @lift(at)
+  @place(at) > 0
+}
+
+// Makes the exchange if the design allows it and it adds at most this many clashes.
+pub fn Timetable.attempt(edit self, exchange: Exchange, tolerance: Int = 0) -> Bool {
+  if not @design.allows(exchange) { return false }
+  undo = match exchange {
+    :replace(at, _) => Exchange.replace(at, @design.trials[at])
+    :trade(_, _, _) | :swap(_, _) => exchange
+  }
+
+  if @exchange(exchange) <= tolerance { return true }
+  _ = @exchange(undo)
+  false
+}
+
+// Returns how many clashes it adds, which may be negative.
+fn Timetable.exchange(edit self, exchange: Exchange) -> Int {
+  (at, other) = match exchange {
+    :replace(at, _) => (at, at)
+    :trade(at, other, _) | :swap(at, other) => (at, other)
+  }
+
+  (is_first_placed, is_second_placed) = (@is_placed[at], other != at and @is_placed[other])
+  var added = 0
+  if is_first_placed { added -= @lift(at) }
+  if is_second_placed { added -= @lift(other) }
+  @design.exchange(exchange)
+  if is_first_placed { added += @place(at) }
+  if is_second_placed { added += @place(other) }
+  added
+}
