@@ -5,6 +5,10 @@ import random
 import ./design { Design, Exchange, Pair, Side, most_trials, traded }
 import ./matrix { Symmetric }
 import ./model { Model, View }
+import ./session_rules { SessionRules }
+import ./timetable { Timetable }
+
+part session_search
 
 // An exchange has to raise the log determinant by more than rounding could.
 const least_gain = 1e-9
@@ -20,15 +24,23 @@ pub fn best_design(model: Model, limits: [Size], budget: Size, seed: Int) -> Des
   proved require budget <= most_trials(limits)
   claim if result is some(best) { best.trials.size == budget and best.limits == limits }
 
-  // Small studies have the worst local optima, and can afford the most starts.
-  starts = (4_000_000 / (limits.size + least_traders) / max(budget, 1)).clamp(1, 64)
-  climbs = parallel.filled_by(starts, start => {
+  climbs = parallel.filled_by(start_count(limits.size, budget), start => {
     var rng = random.stream(seed, start)
     climb_from(Design.random(limits, budget, edit rng), model, edit rng)
   })
 
   best = try climbs.filter_map(climb => climb).max_by(climb => climb.standing.log_determinant)
   best.design
+}
+
+// Small studies have the worst local optima, and can afford the most starts.
+fn start_count(face_count: Size, budget: Size) -> Size {
+  (4_000_000 / (face_count + least_traders) / max(budget, 1)).clamp(1, 64)
+}
+
+// A little made-up information, since a determinant of 0 shows no way up.
+fn ridge_for(design: Design, model: Model) -> F64 {
+  1e-6 * F64(design.trials.size) * model.most_information()
 }
 
 type Climb { design: Design, standing: Standing }
@@ -39,11 +51,9 @@ fn climb_from(take start: Design, model: Model, edit rng: random.Rng) -> Climb? 
       and climb.design.limits == (old start).limits
   }
 
-  // A determinant of 0 shows no way up, so first climb with a little made-up information.
   var design = start
   if model.information(design.trials).cholesky() is none {
-    ridge = 1e-6 * F64(design.trials.size) * model.most_information()
-    _ = try climb(edit design, model, ridge, edit rng)
+    _ = try climb(edit design, model, ridge_for(design, model), edit rng)
   }
 
   standing = try climb(edit design, model, 0.0, edit rng)

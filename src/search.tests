@@ -1,4 +1,4 @@
-import ./samples { Sample }
+import ./samples { Sample, is_fair_session }
 
 fn trials_for(sample: Sample, limits: [Size], budget: Size) -> List<Pair> {
   (best_design(sample.model(), limits, budget, 1) else panic("a design exists")).trials
@@ -47,4 +47,40 @@ test "finds nothing if the limits leave a feature unmeasured" {
   square = Sample { rows: [[0.0, 0.0], [1.0, 0.0], [0.0, 1.0], [1.0, 1.0]], guesses: [0.0, 0.0] }
   expect best_design(square.model(), [1, 1, 1, 1], 2, 1) is not none
   expect best_design(square.model(), [2, 2, 0, 0], 2, 1) is none
+}
+
+// Also checks that the design keeps the rules.
+fn trials_within(
+  sample: Sample,
+  limits: [Size],
+  budget: Size,
+  rules: SessionRules,
+  session_count: Size,
+) -> List<Pair>? {
+  tight = rules.tighten(limits, budget, session_count)
+  design = try best_within_rules(sample.model(), tight, budget, rules, session_count, 1)
+  var sessions = List.filled(session_count, List<Pair>())
+  for at, pair in design.trials { sessions[at % session_count].push(pair) }
+  expect sessions.all(pairs => is_fair_session(pairs, rules))
+  design.trials
+}
+
+test "finds a design for the longest sessions that each rule allows, with every showing taken" {
+  (rules, length) = each(
+    (SessionRules { unique_pairs: true }, 45),
+    (SessionRules { max_per_session: 1 }, 5),
+    (SessionRules { max_per_session: 3 }, 15),
+    (SessionRules { gap: 4 }, 40),
+    (SessionRules { gap: 9 }, 5),
+    (SessionRules { unique_pairs: true, max_per_session: 4, gap: 2 }, 20),
+  )
+  limits = List.filled(10, Size(each(3 * length / 5, 3 * length)))
+  expect trials_within(Sample.random(10, 2, 1), limits, 3 * length, rules, 3) is not none
+}
+
+// With four faces and a gap of 1, a session can only go back and forth between two pairs.
+test "finds nothing if the rules clash with each other, or leave a feature unmeasured" {
+  (rules, feature_count) =
+    each((SessionRules { unique_pairs: true, gap: 1 }, 1), (SessionRules { gap: 1 }, 3))
+  expect trials_within(Sample.random(4, feature_count, 1), [4, 4, 4, 4], 4, rules, 1) is none
 }

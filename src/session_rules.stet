@@ -53,6 +53,26 @@ pub fn SessionRules.overrun(self, face_count: Size, length: Size) -> Overrun? {
   none
 }
 
+// The most trials of a session that can show one face.
+fn SessionRules.most_showings(self, face_count: Size, length: Size) -> Size {
+  spaced = length.ceil_div(min(@gap, length) + 1)
+  partners = if @unique_pairs { face_count - 1 } else { length }
+  min(spaced, min(partners, @max_per_session else length))
+}
+
+// Lowers each face's limit for the whole study to what the sessions can hold. Lists that keep the
+// rules and the given limits keep these too.
+pub fn SessionRules.tighten(self, limits: [Size], budget: Size, session_count: Size) -> List<Size> {
+  claim result.size == limits.size and every face, limit in limits { result[face] <= limit }
+  claim if @is_empty() { result == limits }
+
+  if @is_empty() { return copy limits }
+  (length, longer) = (budget / session_count, budget % session_count)
+  most = longer * @most_showings(limits.size, length + 1)
+    + (session_count - longer) * @most_showings(limits.size, length)
+  limits.map(limit => Size(min(limit, most)))
+}
+
 // Checks finished lists, in running order. It shares nothing with the search that made them.
 pub fn SessionRules.are_kept_by(self, trials: [Trial]) -> Bool {
   if @unique_pairs and not has_unique_pairs(trials) { return false }

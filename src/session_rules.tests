@@ -62,3 +62,13 @@ test "the first rule that's overrun is named, though a later one allows less" {
   expect rules.overrun(5, 5) == Overrun { rule: :gap, longest: 2 }
   expect rules.overrun(5, 2) is none
 }
+
+test "a tightened limit still allows every session that keeps the rules" (small: SmallRules) {
+  most = [3, 2].map(length => {
+    fair_sessions(5, length, small.rules()).map(pairs => pairs.count(pair => pair.has(0))).max()
+  })
+
+  if most is [some(longer), some(shorter)] {
+    expect small.rules().tighten([8, 1, 8, 8, 8], 8, 3)[..2] == [2 * longer + shorter, 1]
+  }
+}

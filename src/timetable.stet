@@ -113,32 +113,72 @@ pub fn Timetable.has_clash(edit self, at: Size) -> Bool {
   @place(at) > 0
 }
 
+// Which faces this trial could show in place of its own, as far as other placed trials go.
+pub fn Timetable.open_faces(self, at: Size) -> List<Bool> {
+  var is_open = List.filled(@design.limits.size, true)
+  if @rules.max_per_session is some(most) {
+    for face in 0..is_open.size {
+      own = if @is_placed[at] and @design.trials[at].has(face) { 1 } else { 0 }
+      is_open[face] = (@shown.get((at % @session_count, face)) else 0) - own < most
+    }
+  }
+
+  (first, last) = @reach(at)
+  for other in first..=last by @session_count {
+    if other == at or not @is_placed[other] { continue }
+    is_open[@design.trials[other].left] = false
+    is_open[@design.trials[other].right] = false
+  }
+
+  is_open
+}
+
+// Whether the rules keep this trial's session from having the pair once more.
+pub fn Timetable.is_used_up(self, at: Size, pair: Pair) -> Bool {
+  @rules.unique_pairs and @met.has((at % @session_count, pair.unordered()))
+}
+
+// Whether the design allows the exchange, and the trials that it changes would have no clash.
+pub fn Timetable.admits(edit self, exchange: Exchange) -> Bool {
+  if not @design.allows(exchange) { return false }
+  undo = @undoing(exchange)
+  clashes = @exchange(exchange)
+  _ = @exchange(undo)
+  clashes.after == 0
+}
+
 // Makes the exchange if the design allows it and it adds at most this many clashes.
 pub fn Timetable.attempt(edit self, exchange: Exchange, tolerance: Int = 0) -> Bool {
   if not @design.allows(exchange) { return false }
-  undo = match exchange {
-    :replace(at, _) => Exchange.replace(at, @design.trials[at])
-    :trade(_, _, _) | :swap(_, _) => exchange
-  }
-
-  if @exchange(exchange) <= tolerance { return true }
+  undo = @undoing(exchange)
+  clashes = @exchange(exchange)
+  if clashes.after - clashes.before <= tolerance { return true }
   _ = @exchange(undo)
   false
 }
 
-// Returns how many clashes it adds, which may be negative.
-fn Timetable.exchange(edit self, exchange: Exchange) -> Int {
+fn Timetable.undoing(self, exchange: Exchange) -> Exchange {
+  match exchange {
+    :replace(at, _) => :replace(at, @design.trials[at])
+    :trade(_, _, _) | :swap(_, _) => exchange
+  }
+}
+
+// The clashes of the trials that an exchange changes.
+type Clashes { before: Int = 0, after: Int = 0 }
+
+fn Timetable.exchange(edit self, exchange: Exchange) -> Clashes {
   (at, other) = match exchange {
     :replace(at, _) => (at, at)
     :trade(at, other, _) | :swap(at, other) => (at, other)
   }
 
   (is_first_placed, is_second_placed) = (@is_placed[at], other != at and @is_placed[other])
-  var added = 0
-  if is_first_placed { added -= @lift(at) }
-  if is_second_placed { added -= @lift(other) }
+  var clashes = Clashes {}
+  if is_first_placed { clashes.before += @lift(at) }
+  if is_second_placed { clashes.before += @lift(other) }
   @design.exchange(exchange)
-  if is_first_placed { added += @place(at) }
-  if is_second_placed { added += @place(other) }
-  added
+  if is_first_placed { clashes.after += @place(at) }
+  if is_second_placed { clashes.after += @place(other) }
+  clashes
 }

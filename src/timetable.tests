@@ -40,7 +40,8 @@ test "through any exchanges, there are clashes just when a rule is broken" (
     // An attempt either is the exchange, or changes nothing.
     var attempted = copy timetable
     before = copy timetable.design.trials
-    added = timetable.exchange(exchange)
+    change = timetable.exchange(exchange)
+    added = change.after - change.before
     is_made = attempted.attempt(exchange)
     expect not is_made or added <= 0
     expect attempted.design.trials == if added <= 0 { timetable.design.trials } else { before }

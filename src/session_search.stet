@@ -1,0 +1,177 @@
+// The search within session rules. It starts from a design that's good without them, and changes
+// as little of that as it can.
+part of search
+
+// A trial tries about this many new pairs that share no face with its own.
+const fresh_pairs = 600
+
+// Mending gives up after this many steps that leave no fewer clashes than it has had before.
+const most_idle_steps = 20_000
+
+// How often a step of mending may add a clash, to get out of a corner.
+const setback_chance = 0.02
+
+// Returns the best design found that keeps the rules, with its trials in a timetable's order.
+pub fn best_within_rules(
+  model: Model,
+  limits: [Size],
+  budget: Size,
+  rules: SessionRules,
+  session_count: Size,
+  seed: Int,
+) -> Design? {
+  claim if result is some(best) { best.trials.size == budget and best.limits == limits }
+
+  if budget > most_trials(limits) { return none }
+  climbs = parallel.filled_by(start_count(limits.size, budget), start => {
+    var rng = random.stream(seed, start)
+    free = try climb_from(Design.random(limits, budget, edit rng), model, edit rng)
+    fit_to_rules(Timetable.deal(free.design, rules, session_count, edit rng), model, edit rng)
+  })
+
+  best = try climbs.filter_map(climb => climb).max_by(climb => climb.standing.log_determinant)
+  best.design
+}
+
+fn fit_to_rules(take dealt: Timetable, model: Model, edit rng: random.Rng) -> Climb? {
+  var timetable = dealt
+  ridge = ridge_for(timetable.design, model)
+  clashing = try place_all(edit timetable, model, ridge, edit rng)
+  if not mend(edit timetable, clashing, edit rng) { return none }
+  standing = try Standing.of(model, model.information(timetable.design.trials))
+  Climb { design: timetable.design, standing }
+}
+
+// Places the trials in order. One that clashes changes places with a later one that fits, or else
+// makes the best exchange that ends the clash. Returns the trials for which there was none.
+fn place_all(
+  edit timetable: Timetable,
+  model: Model,
+  ridge: F64,
+  edit rng: random.Rng,
+) -> Set<Size>? {
+  var standing = try Standing.of(model, model.information(timetable.design.trials, ridge))
+  var clashing = Set<Size>()
+  for at in 0..timetable.design.trials.size {
+    if timetable.place(at) == 0 { continue }
+    is_open = timetable.open_faces(at)
+    later = later_trials(timetable, at, edit rng)
+    fitting = later.first_where(other => {
+      pair = timetable.design.trials[other]
+      is_open[pair.left] and is_open[pair.right] and not timetable.is_used_up(at, pair)
+    })
+
+    if fitting is some(other) and timetable.attempt(:swap(at, other)) { continue }
+    found = best_fit(edit timetable, standing.view, model, at, later, -F64.infinity(), edit rng)
+    if found is some(exchange)
+        and standing.after(model, changes(timetable.design, exchange)) is some(next)
+        and timetable.attempt(exchange) {
+      standing = next
+    } else {
+      _ = clashing.add(at)
+    }
+  }
+
+  clashing
+}
+
+// Some of the trials after this one, with those of its own session first.
+fn later_trials(timetable: Timetable, at: Size, edit rng: random.Rng) -> List<Size> {
+  var later = List<Size>()
+  for stride in [timetable.session_count, 1] {
+    count = (timetable.design.trials.size - 1 - at) / stride
+    first = rng.below(count + 1)
+    for step in 0..min(count, least_traders / 2) {
+      later.push(at + stride * (1 + (first + step) % count))
+    }
+  }
+
+  later
+}
+
+// The best exchange for a trial that leaves it with no clash, if one gains more than `least`.
+fn best_fit(
+  edit timetable: Timetable,
+  view: View,
+  model: Model,
+  at: Size,
+  traders: [Size],
+  least: F64,
+  edit rng: random.Rng,
+) -> Exchange? {
+  current = timetable.design.trials[at]
+  current_worth = model.worth(view, current)
+  is_open = timetable.open_faces(at)
+  var best = Best { gain: least }
+
+  var free = List.filled_by(model.face_count, face => Size(face))
+  free.retain(face => is_open[face] and (current.has(face) or timetable.design.has_room(face)))
+  kept = [current.left, current.right].filter(face => is_open[face])
+  for left in kept + rng.sample(free, min(free.size, fresh_pairs.ceil_div(free.size + 1))) {
+    for right in free {
+      pair = Pair { left, right }
+      added_worth = model.worth(view, pair) - current_worth
+      if added_worth > best.gain and not timetable.is_used_up(at, pair) {
+        best.consider(timetable.design, view, model, :replace(at, pair), added_worth)
+      }
+    }
+  }
+
+  for other in traders {
+    lost = current_worth + model.worth(view, timetable.design.trials[other])
+    for side in Side.all {
+      (first, second) = traded(current, timetable.design.trials[other], side)
+      added_worth = model.worth(view, first) + model.worth(view, second) - lost
+      if added_worth > best.gain and timetable.admits(:trade(at, other, side)) {
+        best.consider(timetable.design, view, model, :trade(at, other, side), added_worth)
+      }
+    }
+  }
+
+  best.exchange
+}
+
+// Makes random exchanges around the clashes, whatever information that costs, until there are none.
+// Every clash has one of its trials among the suspects.
+fn mend(edit timetable: Timetable, take suspects: Set<Size>, edit rng: random.Rng) -> Bool {
+  var waiting = suspects.keys(), fewest = suspects.size, idle_steps = 0
+  while not waiting.is_empty() {
+    if idle_steps >= most_idle_steps { return false }
+    pick = rng.below(waiting.size)
+    suspect = waiting[pick]
+    if not timetable.has_clash(suspect) {
+      _ = suspects.swap_remove(waiting.swap_remove(pick))
+      if waiting.size < fewest { (fewest, idle_steps) = (waiting.size, 0) }
+      continue
+    }
+
+    idle_steps += 1
+    at = if rng.chance(0.5) { suspect } else { timetable.random_mate(suspect, edit rng) }
+    other = if rng.chance(0.5) {
+      timetable.random_mate(at, edit rng)
+    } else {
+      rng.below(timetable.design.trials.size)
+    }
+
+    tolerance = if rng.chance(setback_chance) { 1 } else { 0 }
+    if timetable.attempt(random_exchange(timetable.design, at, other, edit rng), tolerance) {
+      for changed in [at, other] {
+        if suspects.add(changed) { waiting.push(changed) }
+      }
+    }
+  }
+
+  true
+}
+
+fn random_exchange(design: Design, at: Size, other: Size, edit rng: random.Rng) -> Exchange {
+  (left, right) = (rng.below(design.limits.size), rng.below(design.limits.size))
+  match rng.below(6) {
+    0 => :swap(at, other)
+    1 => :trade(at, other, :left)
+    2 => :trade(at, other, :right)
+    3 => :replace(at, Pair { left, right })
+    4 => :replace(at, Pair { left: design.trials[at].left, right })
+    else => :replace(at, Pair { left: design.trials[at].right, right })
+  }
+}
