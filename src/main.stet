@@ -7,6 +7,7 @@ import printf
 import ./plan { Count, Request }
 import ./report
 import ./rules
+import ./session_rules { Gap, PerSession, SessionRules }
 import ./study { Catalog, Mistake }
 
 const max_trials = 1_000_000
@@ -21,6 +22,9 @@ data Options {
   out: cli.File,  // where to save the session lists, as CSV
   sessions: Count = 1,  // how many sessions share the trials
   max_showings: Count?,  // how often a face may be shown in all, if it has no limit of its own
+  unique_pairs: Bool,  // show no pair twice in a session
+  max_per_session: PerSession?,  // how often a face may be shown in one session
+  gap: Gap = 0,  // how many other trials have to come between two that show the same face
   seed: Int = 1,  // another seed gives other lists
 } where sessions <= trials, "there are more sessions than trials"
 
@@ -77,6 +81,9 @@ spec fn is_request_given(options: Options, request: Request) -> Bool {
     and request.session_count == options.sessions
     and request.default_limit == options.max_showings
     and request.seed == options.seed
+    and request.rules.unique_pairs == options.unique_pairs
+    and request.rules.max_per_session == options.max_per_session
+    and request.rules.gap == options.gap
 }
 
 fn read_input(file: cli.File, out: cli.File) -> List<u8> {
@@ -124,6 +131,11 @@ fn run(options: Options) {
     session_count: options.sessions,
     default_limit: options.max_showings,
     seed: options.seed,
+    rules: SessionRules {
+      unique_pairs: options.unique_pairs,
+      max_per_session: options.max_per_session,
+      gap: options.gap,
+    },
   }
 
   chosen = plan.make_plan(catalog, guesses, request) catch refusal {

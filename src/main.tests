@@ -4,7 +4,7 @@ import server/scenarios {
   start_command, write_file,
 }
 import ./design { Pair }
-import ./samples { Sample, all_pairs, faces_file }
+import ./samples { Sample, SmallRules, all_pairs, faces_file, is_fair_session }
 
 // Runs a test's commands on a machine with four faces at the corners of a square.
 fn with_tool(scene: fn()) {
@@ -614,5 +614,144 @@ test "just the far-off faces are named, with their trials in the saved lists" (
 
     expect outcome.lines.filter(line => line.starts_with("Warning: face")) == expected
     expect outcome.lines.count(line => line == far_off_advice) == min(expected.size, 1)
+  })
+}
+
+fn options_for(rules: SessionRules) -> Text {
+  var options = "--gap {rules.gap}"
+  if rules.unique_pairs { options.add(" --unique-pairs") }
+  if rules.max_per_session is some(most) { options.add(" --max-per-session {most}") }
+  options
+}
+
+fn saved_sessions() -> List<List<Pair>> {
+  var sessions = List<List<Pair>>()
+  for row in saved_rows()[1..] {
+    if row[1] == "1" { sessions.push([]) }
+    expect row[0] == "{sessions.size}"
+    sessions[sessions.size - 1].push(Pair { left: face_at(row[2]), right: face_at(row[3]) })
+  }
+
+  sessions
+}
+
+test "the saved lists keep the session rules, and all that they kept before" (
+  small: SmallRules,
+  few: [Limit; 12],
+  seed: u16,
+) with scenarios {
+  (rules, limits) = (small.rules(), few.map(limit => Size(limit)))
+  sample = Sample.random(12, 2, seed)
+  with_tool(() => {
+    outcome =
+      outcome_of(sample, limits, "--trials 11 --sessions 3 --seed {seed} {options_for(rules)}")
+    expect_true_to_lists(outcome, sample, limits, 11)
+    expect saved_sessions().map(pairs => pairs.size) == [4, 4, 3]
+    expect saved_sessions().all(pairs => is_fair_session(pairs, rules))
+
+    var leads = [0; 12]
+    for pair in outcome.pairs {
+      leads[pair.left] += 1
+      leads[pair.right] -= 1
+      expect leads.all(lead => lead.abs() <= 1)
+    }
+  })
+}
+
+test "a gap of 0 is no rule" with scenarios {
+  with_tool(() => {
+    without = (design("--trials 30 --sessions 4"), saved_rows())
+    expect (design("--trials 30 --sessions 4 --gap 0"), saved_rows()) == without
+  })
+}
+
+test "a session rule's number is a mistake in the input if it's too low or isn't whole"
+    with scenarios {
+  (options, message) = each(
+    ("--max-per-session 0", "--max-per-session: should be a count of at least 1"),
+    ("--max-per-session -1", "--max-per-session: should be a count of at least 1"),
+    ("--gap -1", "--gap: should be a count of at least 0"),
+    ("--gap 1.5", "--gap has to be an integer"),
+  )
+  with_tool(() => {
+    expect design("--trials 4 {options}")
+      == CommandResult { exit_code: 2, stderr: "facepairs: {message} (see --help)\n" }
+  })
+}
+
+test "a session rule's number may be huge" with scenarios {
+  most = Int.max_value()
+  with_tool(() => {
+    expect design("--trials 4 --sessions 2 --gap {most} --max-per-session {most}").exit_code == 0
+  })
+}
+
+test "a session that's too long for a rule is refused, with the longest that it allows"
+    with scenarios {
+  (faces, options, reason) = each(
+    (
+      "face,wrinkles,max_showings\na,0,\nb,1,\nc,3,\nd,7,0\n",
+      "--trials 7 --sessions 2 --unique-pairs",
+      "4 trials, but with these 3 faces --unique-pairs allows at most 3.",
+    ),
+    (
+      "face,wrinkles\na,0\nb,1\nc,2\nd,4\ne,7\n",
+      "--trials 5 --sessions 2 --max-per-session 1",
+      "3 trials, but with these 5 faces --max-per-session allows at most 2.",
+    ),
+    (
+      "face,wrinkles\na,0\nb,1\nc,2\nd,4\ne,7\n",
+      "--trials 3 --gap 2",
+      "3 trials, but with these 5 faces --gap allows at most 2.",
+    ),
+  )
+  with_tool(() => {
+    write_file("faces", faces)
+    write_file("guesses", "feature,guess\nwrinkles,0\n")
+    expect design(options) == refused("the longest session has {reason}")
+    expect read_file("lists") == "earlier lists"
+  })
+}
+
+test "the refusals for the budget and for tangled features come before the rules'" with scenarios {
+  with_tool(() => {
+    expect design("--trials 7 --max-showings 3 --unique-pairs")
+      == refused("the budget is 7 trials, but the showing limits allow at most 6.")
+    write_file("faces", "face,しわ,gray\nann,0,0\nbo,1,2\ncy,2,4\n")
+    expect design("--trials 7 --unique-pairs").stderr.contains("can't be told apart")
+  })
+}
+
+fn none_found(options: Str) -> CommandResult {
+  refused(
+    "the search found no design that keeps the session rules ({options}) and measures every "
+      + "feature. Try another --seed, looser rules or limits, or more sessions."
+  )
+}
+
+test "rules that are too tight in other ways are named, and the earlier lists stay" with scenarios {
+  with_tool(() => {
+    expect design("--trials 3 --gap 1 --max-per-session 2 --unique-pairs")
+      == none_found("--unique-pairs, --max-per-session, --gap")
+
+    write_file("faces", "face,しわ,gray,max_showings\nann,0,0,1\nbo,1,0,1\ncy,0,2,\ndi,1,2,\n")
+    expect design("--trials 4 --sessions 2 --gap 0 --max-per-session 1")
+      == none_found("--max-per-session")
+    expect read_file("lists") == "earlier lists"
+  })
+}
+
+// Only the pairs among the first three faces are in any doubt, and it takes two of them to measure
+// both features. Any two share a face.
+test "the guesses are blamed only if they leave no design without the rules" with scenarios {
+  with_tool(() => {
+    write_file("faces", "face,しわ,gray\nann,0,0\nbo,1,0\ncy,0,1\ndi,9000,5000\n")
+    write_file("guesses", "feature,guess\nしわ,1\ngray,1\n")
+    expect design("--trials 2").exit_code == 0
+    expect design("--trials 2 --max-per-session 1") == none_found("--max-per-session")
+
+    write_file("guesses", "feature,guess\nしわ,9000\ngray,1\n")
+    expect design("--trials 2 --max-per-session 1") == design("--trials 2")
+    expect design("--trials 2").stderr.contains("the guesses make the answers so certain")
   })
 }

@@ -6,13 +6,22 @@ import ./design { Design, most_trials, no_design_is_longer }
 import ./matrix { Cholesky }
 import ./model { Model }
 import ./search
+import ./session_rules { Overrun, SessionRules }
 import ./sessions { Trial, times_shown }
 import ./study { Catalog }
 
 // Any Size but 0. Written as a Size, it would make --help say "at least 0".
 pub type Count = Int where 1 <= it <= 1 << 56, "should be a count of at least 1"
 
-pub data Request { budget: Count, session_count: Count, default_limit: Count?, seed: Int }
+pub data Request {
+  budget: Count,
+  session_count: Count,
+  default_limit: Count?,
+  seed: Int,
+  rules: SessionRules = SessionRules {},
+}
+
+pub fn Request.longest_session(self) -> Size { @budget.ceil_div(@session_count) }
 
 pub data Plan {
   trials: List<Trial>,
@@ -25,6 +34,7 @@ pub type Refusal =
   | inseparable(List<Tangle>)
   | too_few_trials
   | too_many_trials(most: i128)
+  | session_too_long(Overrun)
   | search_failed
   | guesses_too_large
   | lost_to_rounding(feature: Text)
@@ -51,6 +61,8 @@ pub fn make_plan(catalog: Catalog, guesses: [F64], request: Request) -> Plan {
     }
   }
 
+  claim if succeeds { request.rules.are_kept_by(result.trials) }
+
   // There's a plan only if the features can be told apart. If they can't, the refusal names them.
   claim if succeeds { axes.find_axes(catalog) returned _ }
   claim every axes.find_axes(_) failed found { fails Refusal.inseparable(found.tangles) }
@@ -70,7 +82,11 @@ pub fn make_plan(catalog: Catalog, guesses: [F64], request: Request) -> Plan {
     any bound.efficiency_bound(model, design) returned efficiency {
       is_model_of(model, catalog, guesses)
         and sessions.has_same_pairs(result.trials, design.trials)
-        and design.limits == catalog.limits(request.default_limit, request.budget)
+        and design.limits == request.rules.tighten(
+          catalog.limits(request.default_limit, request.budget),
+          request.budget,
+          request.session_count,
+        )
         and identical(result.efficiency_bound, efficiency)
         and model.information(design.trials).cholesky() is some(information)
         and identical(result.standard_errors, model.standard_errors(information))
@@ -86,23 +102,47 @@ pub fn make_plan(catalog: Catalog, guesses: [F64], request: Request) -> Plan {
 
   if request.budget > most_trials(limits) { fail Refusal.too_many_trials(most_trials(limits)) }
 
+  if request.rules.overrun(catalog.faces.size, request.longest_session()) is some(overrun) {
+    fail Refusal.session_too_long(overrun)
+  }
+
   model = Model.of(catalog, face_axes, guesses)
-    else fail explain_failure(catalog, face_axes, limits, request)
-  design = search.best_design(model, limits, request.budget, request.seed)
-    else fail explain_failure(catalog, face_axes, limits, request)
+    else fail explain_failure(catalog, face_axes, guesses, limits, request)
+  design = find_design(model, limits, request)
+    else fail explain_failure(catalog, face_axes, guesses, limits, request)
   information = factored(model, design)
   rounding_errors = model.rounding_errors(catalog, guesses, information, request.budget)
   if badly_rounded(catalog, rounding_errors) is not none {
-    fail explain_failure(catalog, face_axes, limits, request)
+    fail explain_failure(catalog, face_axes, guesses, limits, request)
   }
 
   var rng = random.new(request.seed)
+  is_timetabled = not request.rules.is_empty()
+  trials = sessions.arrange(design, request.session_count, edit rng, is_timetabled)
+  if not request.rules.are_kept_by(trials) { panic("the search keeps the session rules") }
+
   Plan {
-    trials: sessions.arrange(design, request.session_count, edit rng),
+    trials,
     standard_errors: model.standard_errors(information),
     efficiency_bound: bound.efficiency_bound(model, design),
     near_tangles: axes.near_tangles(catalog),
   }
+}
+
+fn find_design(model: Model, limits: [Size], request: Request) -> Design? {
+  proved require request.budget <= most_trials(limits)
+  claim if result is some(design) {
+    design.trials.size == request.budget
+      and design.limits == request.rules.tighten(limits, request.budget, request.session_count)
+  }
+
+  (budget, rules, session_count) = (request.budget, request.rules, request.session_count)
+  if rules.is_empty() {
+    return search.best_design(model, limits, budget, request.seed)
+  }
+
+  tight = rules.tighten(limits, budget, session_count)
+  search.best_within_rules(model, tight, budget, rules, session_count, request.seed)
 }
 
 spec fn is_model_of(model: Model, catalog: Catalog, guesses: [F64]) -> Bool {
@@ -123,10 +163,24 @@ fn badly_rounded(catalog: Catalog, errors: [F64]) -> Text? {
   catalog.features[worst]
 }
 
-// Says why there's no design with sound figures. Unless a feature's values are out of all
-// proportion, the guesses are at fault if there's one without them.
-fn explain_failure(catalog: Catalog, face_axes: Axes, limits: [Size], request: Request) -> Refusal {
+// Says why there's no design with sound figures. The session rules are at fault if there's one
+// without them. Otherwise, unless a feature's values are out of all proportion, the same goes for
+// the guesses.
+fn explain_failure(
+  catalog: Catalog,
+  face_axes: Axes,
+  guesses: [F64],
+  limits: [Size],
+  request: Request,
+) -> Refusal {
   proved require request.budget <= most_trials(limits)
+
+  if not request.rules.is_empty()
+      and Model.of(catalog, face_axes, guesses) is some(guessed)
+      and search.best_design(guessed, limits, request.budget, request.seed) is some(free) {
+    free_errors = guessed.rounding_errors(catalog, guesses, factored(guessed, free), request.budget)
+    if badly_rounded(catalog, free_errors) is none { return :search_failed }
+  }
 
   for at, feature in catalog.features {
     gap = catalog.usual_gap(at) else panic("a feature that has an axis varies")
@@ -135,8 +189,7 @@ fn explain_failure(catalog: Catalog, face_axes: Axes, limits: [Size], request: R
 
   zeros = List.filled(catalog.features.size, 0.0)
   model = Model.of(catalog, face_axes, zeros) else panic("with guesses of 0, every pair counts")
-  design =
-    search.best_design(model, limits, request.budget, request.seed) else return :search_failed
+  design = find_design(model, limits, request) else return :search_failed
   errors = model.rounding_errors(catalog, zeros, factored(model, design), request.budget)
   if badly_rounded(catalog, errors) is some(feature) {
     :lost_to_rounding(feature)

@@ -6,6 +6,7 @@ import ./axes { Tangle }
 import ./far_off { FarFace }
 import ./plan { Plan, Refusal, Request }
 import ./rules
+import ./session_rules { Rule }
 import ./sessions { Trial, times_shown }
 import ./study { Catalog }
 
@@ -166,6 +167,14 @@ pub fn explanation(refusal: Refusal, catalog: Catalog, request: Request) -> Text
     :too_few_trials => "measuring {features} takes at least {catalog.features.size} trials."
     :too_many_trials(most) =>
       "the budget is {request.budget} trials, but the showing limits allow at most {most}."
+    :session_too_long(overrun) => "the longest session has "
+      + "{request.longest_session().with_noun("trial", "trials")}, but with these "
+      + "{catalog.faces.size} faces {overrun.rule.option} allows at most {overrun.longest}."
+    :search_failed if not request.rules.is_empty() => {
+      options = Rule.all.filter(rule => request.rules.has(rule)).map(rule => copy rule.option)
+      "the search found no design that keeps the session rules ({options.join(", ")}) and "
+        + "measures every feature. Try another --seed, looser rules or limits, or more sessions."
+    }
     :search_failed => "the search found no pairs within the showing limits that measure every "
       + "feature. Try another --seed, or raise the limits or the budget."
     :guesses_too_large => "the guesses make the answers so certain that some effect can't be "

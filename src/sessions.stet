@@ -5,8 +5,14 @@ import ./design { Design, Pair, showings }
 
 pub data Trial { session: Size, pair: Pair }  // Sessions count from 0.
 
-// Returns the trials in running order, one session after another.
-pub fn arrange(design: Design, session_count: Size, edit rng: random.Rng) -> List<Trial> {
+// Returns the trials in running order, one session after another. A design that's in a timetable's
+// order keeps its sessions and their order.
+pub fn arrange(
+  design: Design,
+  session_count: Size,
+  edit rng: random.Rng,
+  is_timetabled: Bool = false,
+) -> List<Trial> {
   require session_count >= 1
   claim result.size == design.trials.size
   claim every trial in result { trial.pair.left != trial.pair.right }
@@ -16,8 +22,11 @@ pub fn arrange(design: Design, session_count: Size, edit rng: random.Rng) -> Lis
 
   claim has_same_pairs(result, design.trials)
 
-  var trials = deal(design.trials, session_count)
-  rng.shuffle(edit trials)
+  // With each pair's repeats together, the sessions share them evenly.
+  var dealt = copy design
+  if not is_timetabled { dealt.sort() }
+  var trials = deal(dealt.trials, session_count)
+  if not is_timetabled { rng.shuffle(edit trials) }
   trials.sort_by(trial => trial.session)
   for at, is_flipped in balancing_flips(trials, edit rng) {
     // A flip changes neither who is shown nor who meets whom.
@@ -48,17 +57,16 @@ spec fn is_either_way(a: Pair, b: Pair) -> Bool {
   a == b or (a.left == b.right and a.right == b.left)
 }
 
-// Deals the pairs like cards, with each one's repeats together, so that sessions share them evenly.
+// Deals the pairs like cards.
 fn deal(pairs: [Pair], session_count: Size) -> List<Trial> {
   require session_count >= 1
   claim every face: Int { times_shown(result, face) == showings(pairs, face) }
   claim has_same_pairs(result, pairs)
 
-  sorted = pairs.sorted_by(pair => (pair.unordered().left, pair.unordered().right))
   var trials = List<Trial>()
-  for at, pair in sorted {
-    invariant every face: Int { times_shown(trials, face) == showings(sorted[..at], face) }
-    invariant has_same_pairs(trials, sorted[..at])
+  for at, pair in pairs {
+    invariant every face: Int { times_shown(trials, face) == showings(pairs[..at], face) }
+    invariant has_same_pairs(trials, pairs[..at])
 
     trials.push(Trial { session: at % session_count, pair })
   }
