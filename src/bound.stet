@@ -1,5 +1,6 @@
 // A lower bound on a design's D-efficiency, which is the p-th root of its determinant over that of
-// the best design within the same budget and limits, for p features.
+// the best design within the same budget, limits and session rules, for p features. The rules count
+// only through limits that they imply, on each face and on each pair.
 //
 // Take any positive definite matrix A, and let a pair's worth be measured against it. The geometric
 // mean of eigenvalues is at most their arithmetic mean, so every design's matrix M has
@@ -10,11 +11,16 @@
 //
 //     budget * (the highest worth of a pair, less its two prices) + the sum of limit * price.
 //
+// If no pair may have more than c trials, take any level in place of that highest profit, and add c
+// times each pair's profit above the level. It's best to take the profit of the last pair that the
+// budget reaches, when each gets c trials in turn.
+//
 // So every A and every list of prices gives a ceiling on the determinant. `Ceiling.of` works that
 // out, and the rest of this module only looks for the A and the prices that make it low.
 import ./design { Design, Pair }
 import ./matrix { Cholesky, Symmetric }
 import ./model { Model }
+import ./session_rules { SessionRules }
 
 const rounds = 200
 const sweeps_per_round = 4
@@ -33,12 +39,20 @@ const high_enough = 0.9991
 // This is taken off the bound, to allow for rounding in the worst matrix that can be factored.
 const rounding_allowance = 1e-5
 
-pub fn efficiency_bound(model: Model, design: Design) -> F64 {
+pub fn efficiency_bound(
+  model: Model,
+  design: Design,
+  rules: SessionRules = SessionRules {},
+  session_count: Size = 1,
+) -> F64 {
   require design.limits.all(limit => limit >= 1)
 
   budget = F64(design.trials.size)
   feature_count = F64(model.feature_count)
-  limits = design.limits.map(limit => F64(min(limit, design.trials.size)))
+  limits = rules.tighten(design.limits, design.trials.size, session_count)
+    .map(limit => F64(min(limit, design.trials.size)))
+  pair_limit: Size? = if rules.unique_pairs { session_count } else { none }
+  most = if pair_limit is some(limit) { F64(limit) } else { F64.infinity() }
 
   var reference = model.information(design.trials), prices = List.filled(limits.size, 0.0)
   achieved =
@@ -49,14 +63,23 @@ pub fn efficiency_bound(model: Model, design: Design) -> F64 {
       first_temperature * (last_temperature / first_temperature).pow(F64(round) / F64(rounds))
     softness = temperature * feature_count / budget
     factor = reference.cholesky() else break
-    ceiling = Ceiling.of(model, factor, prices, limits, budget, reach * softness)
+    ceiling = Ceiling.of(
+      model,
+      factor,
+      prices,
+      limits,
+      budget,
+      pair_limit else design.trials.size,
+      reach * softness,
+    )
     bound = max(bound, ((achieved - ceiling.log_determinant) / feature_count).exp())
     if bound >= high_enough { break }
 
     // Share out the budget softly among the best pairs, and move toward that design.
     var shares = ceiling.contenders.map(each => Share {
       pair: each.pair,
-      trials: ((each.profit - ceiling.top_profit) / softness).exp(),
+      wanted: min((each.profit - ceiling.level) / softness, 4.0 * reach).exp(),
+      most,
     })
 
     for _ in 0..sweeps_per_round {
@@ -66,7 +89,7 @@ pub fn efficiency_bound(model: Model, design: Design) -> F64 {
     step = 2.0 * temperature  // A longer step would overshoot, as the shares grow more sensitive.
     reference.scale(1.0 - step)
     for share in shares {
-      model.add_trials(edit reference, share.pair, step * share.trials)
+      model.add_trials(edit reference, share.pair, step * share.trials())
     }
   }
 
@@ -77,9 +100,9 @@ pub fn efficiency_bound(model: Model, design: Design) -> F64 {
 type Contender { pair: Pair, profit: F64 }
 
 type Ceiling {
-  log_determinant: F64,  // No design's is higher.
-  top_profit: F64,
-  contenders: List<Contender>,  // The pairs whose profit is within a margin of the top.
+  log_determinant: F64,         // No design's is higher.
+  level: F64,                   // The profit of the last pair that the budget reaches.
+  contenders: List<Contender>,  // The pairs whose profit is above that, or within a margin of it.
 }
 
 fn Ceiling.of(
@@ -88,34 +111,44 @@ fn Ceiling.of(
   prices: [F64],
   limits: [F64],
   budget: F64,
+  pair_limit: Size,
   margin: F64,
 ) -> Ceiling {
   require prices.all(price => price >= 0.0)
 
   view = model.view(reference)
-  var top_profit = -F64.infinity(), contenders = List<Contender>()
+  pair_count = (budget / F64(pair_limit)).ceil().to_int() else panic("a budget is small")
+  var highest = Heap.of(List.filled(pair_count, -F64.infinity()), (a, b) => a < b)
+  var level = -F64.infinity(), contenders = List<Contender>()
   for left in 0..model.face_count {
     for right in 0..left {
       pair = Pair { left, right }
       profit = model.worth(view, pair) - prices[left] - prices[right]
-      top_profit = max(top_profit, profit)
-      if profit >= top_profit - margin { contenders.push(Contender { pair, profit }) }
+      if profit > level {
+        highest.replace_first(profit, (a, b) => a < b)
+        level = highest.peek() else panic("the budget reaches at least one pair")
+      }
+
+      if profit >= level - margin { contenders.push(Contender { pair, profit }) }
     }
   }
 
-  contenders.retain(each => each.profit >= top_profit - margin)
-  most_worth = budget * top_profit + matrix.dot(limits, prices)
+  contenders.retain(each => each.profit >= level - margin)
+  surplus = F64(pair_limit) * highest.unordered().sum(profit => profit - level)
+  most_worth = budget * level + surplus + matrix.dot(limits, prices)
   feature_count = F64(model.feature_count)
   Ceiling {
     log_determinant: reference.log_determinant()
       + feature_count * (most_worth / feature_count).ln(),
-    top_profit,
+    level,
     contenders,
   }
 }
 
 // How many trials a pair gets, in a design that may have fractions of trials.
-type Share { pair: Pair, trials: F64 }
+type Share { pair: Pair, wanted: F64, most: F64 }
+
+fn Share.trials(self) -> F64 { min(@wanted, @most) }
 
 // Raises the price of each face that the shares show too often, and lowers the others'. The shares
 // respond to the new prices, and are left adding up to the budget. This is Sinkhorn's method.
@@ -129,8 +162,8 @@ fn adjust_prices(
   scale_to(budget, edit shares)
   var demands = List.filled(prices.size, 0.0)
   for share in shares {
-    demands[share.pair.left] += share.trials
-    demands[share.pair.right] += share.trials
+    demands[share.pair.left] += share.trials()
+    demands[share.pair.right] += share.trials()
   }
 
   var responses = List<F64>()
@@ -142,13 +175,29 @@ fn adjust_prices(
   }
 
   for edit share in shares {
-    share.trials *= responses[share.pair.left] * responses[share.pair.right]
+    share.wanted *= responses[share.pair.left] * responses[share.pair.right]
   }
 
   scale_to(budget, edit shares)
 }
 
+// A share that's full can't grow, so the others make up for it, which may fill more of them.
 fn scale_to(budget: F64, edit shares: [Share]) {
-  factor = budget / shares.sum(share => share.trials)
-  for edit share in shares { share.trials *= factor }
+  var factor = budget / shares.sum(share => share.wanted), full_count = 0
+  loop {
+    var count = 0, left_over = budget, rest = 0.0
+    for share in shares {
+      if factor * share.wanted >= share.most {
+        count += 1
+        left_over -= share.most
+      } else {
+        rest += share.wanted
+      }
+    }
+
+    if count <= full_count or left_over <= 0.0 or rest == 0.0 { break }
+    (factor, full_count) = (left_over / rest, count)
+  }
+
+  for edit share in shares { share.wanted *= factor }
 }

@@ -1,6 +1,6 @@
 import random
 import ./design { most_trials }
-import ./samples { Sample }
+import ./samples { Sample, SmallRules }
 import ./search
 
 type Limit = Int where 1 <= it <= 5
@@ -62,4 +62,37 @@ test "in a study too large to try every design, it allows for a better one that'
   poor = Design.random(limits, 200, edit rng)
   ratio = sample.determinant(poor.trials) / sample.determinant(searched(model, limits, 200).trials)
   expect efficiency_bound(model, poor) <= ratio.pow(1.0 / 3.0)
+}
+
+// The designs that are judged needn't keep the rules, so this tests the ceiling from many sides.
+test "never exceeds the true efficiency under session rules" (
+  few: [Limit; 5],
+  small: SmallRules,
+  seed: u16,
+) {
+  (limits, rules) = (few.map(limit => Size(limit)), small.rules())
+  choices: List<List<Size>> = [[2], [3], [4], [2, 1], [2, 2], [3, 2], [2, 1, 1]]
+  lengths = choices[seed % 7]
+  sample = Sample.random(5, 1 + seed % 2, seed)
+  best = sample.best_fair_determinant(limits, lengths, rules)
+  if best < 1e-9 { return }
+
+  var rng = random.new(seed)
+  (model, budget) = (sample.model(), lengths.sum())
+  for design in [searched(model, limits, budget), Design.random(limits, budget, edit rng)] {
+    if model.information(design.trials).cholesky() is none { continue }
+    efficiency = (sample.determinant(design.trials) / best).pow(1.0 / F64(model.feature_count))
+    expect 0.0 < efficiency_bound(model, design, rules, lengths.size) <= efficiency
+  }
+}
+
+test "with unique pairs, it's just under the true efficiency of a poor design" {
+  // Each of 100 sessions is best with the gaps of 7, 6 and 4.
+  sample = Sample { rows: [[0.0], [1.0], [3.0], [7.0]], guesses: [0.0] }
+  best = 100.0 * (49.0 + 36.0 + 16.0) / 4.0
+  var rng = random.new(1)
+  design = Design.random(List.filled(4, 300), 300, edit rng)
+  efficiency = sample.determinant(design.trials) / best
+  bound = efficiency_bound(sample.model(), design, SessionRules { unique_pairs: true }, 100)
+  expect 0.999 * efficiency < bound <= efficiency
 }

@@ -755,3 +755,60 @@ test "the guesses are blamed only if they leave no design without the rules" wit
     expect design("--trials 2").stderr.contains("the guesses make the answers so certain")
   })
 }
+
+test "the figures are those of the best design within the session rules" with scenarios {
+  (faces, options, counts, error) = each(
+    ("a,0,\nb,1,\nc,3,\nd,7,", "--trials 3 --unique-pairs", [3, 1, 3, 4, 4, 3], " 0.199"),
+    (
+      "a,0,\nb,1,\nc,3,\nd,7,",
+      "--trials 4 --sessions 2 --unique-pairs",
+      [4, 2, 2, 3, 4, 4],
+      "0.1534",
+    ),
+    (
+      "a,0,10\nb,1,\nc,2,\nd,4,\ne,7,\nf,11,10",
+      "--trials 5 --sessions 2 --max-per-session 1",
+      [5, 2, 3, 6, 6, 2],
+      "0.1122",
+    ),
+    ("a,0,\nb,1,\nc,3,\nd,7,", "--trials 6 --sessions 2 --gap 1", [6, 2, 2, 4, 4, 4], "  0.14"),
+  )
+  expect_summary(
+    "face,wrinkles,max_showings\n{faces}\n",
+    "feature,guess\nwrinkles,0\n",
+    options,
+    """
+      Trials                   {counts[0]}
+      Sessions                 {counts[1]}
+      Different pairs          {counts[2]}
+      Faces used               {counts[3]} of {counts[4]}
+      Most showings of a face  {counts[5]}
+      D-efficiency             at least 99.9%
+
+      Feature   Guess  Standard error
+      wrinkles      0          {error}
+
+      """,
+  )
+}
+
+test "so they are with all three rules and a showing limit" with scenarios {
+  expect_summary(
+    "face,wrinkles,gray_hair\na,4,3\nb,3,2\nc,3,1\nd,0,3\ne,1,4\nf,3,4\n",
+    "feature,guess\nwrinkles,0.5\ngray_hair,0.25\n",
+    "--trials 6 --sessions 2 --unique-pairs --max-per-session 2 --gap 1 --max-showings 3",
+    """
+      Trials                   6
+      Sessions                 2
+      Different pairs          4
+      Faces used               5 of 6
+      Most showings of a face  3
+      D-efficiency             at least 99.9%
+
+      Feature    Guess  Standard error
+      wrinkles     0.5          0.4285
+      gray_hair   0.25          0.4267
+
+      """,
+  )
+}

@@ -79,8 +79,10 @@ pub fn make_plan(catalog: Catalog, guesses: [F64], request: Request) -> Plan {
   // The figures are worked out for these very trials, guesses and limits, and are passed on as they
   // are. What the arithmetic gives is only tested.
   claim if succeeds {
-    any bound.efficiency_bound(model, design) returned efficiency {
+    any bound.efficiency_bound(model, design, rules, session_count) returned efficiency {
       is_model_of(model, catalog, guesses)
+        and rules == request.rules
+        and session_count == request.session_count
         and sessions.has_same_pairs(result.trials, design.trials)
         and design.limits == request.rules.tighten(
           catalog.limits(request.default_limit, request.budget),
@@ -124,7 +126,7 @@ pub fn make_plan(catalog: Catalog, guesses: [F64], request: Request) -> Plan {
   Plan {
     trials,
     standard_errors: model.standard_errors(information),
-    efficiency_bound: bound.efficiency_bound(model, design),
+    efficiency_bound: bound.efficiency_bound(model, design, request.rules, request.session_count),
     near_tangles: axes.near_tangles(catalog),
   }
 }

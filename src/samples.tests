@@ -158,3 +158,27 @@ pub fn fair_sessions(face_count: Size, length: Size, rules: SessionRules) -> Lis
     .flat_map(start => all_pairs(face_count).map(pair => start + [pair]))
     .filter(pairs => is_fair_session(pairs, rules))
 }
+
+// The highest determinant of any lists that keep the limits and the session rules, found by trying
+// them all. It's 0 if there are none.
+pub fn Sample.best_fair_determinant(
+  self,
+  limits: [Size],
+  lengths: [Size],
+  rules: SessionRules,
+) -> F64 {
+  var studies: List<List<Pair>> = [[]]
+  for length in lengths {
+    sessions = without_reorderings(fair_sessions(limits.size, length, rules))
+    studies = without_reorderings(studies.flat_map(start => sessions.map(pairs => start + pairs)))
+    studies.retain(pairs => pairs.all(pair => {
+      [pair.left, pair.right].all(face => pairs.count(each => each.has(face)) <= limits[face])
+    }))
+  }
+
+  studies.map(pairs => @determinant(pairs)).max() else 0.0
+}
+
+fn without_reorderings(lists: [List<Pair>]) -> List<List<Pair>> {
+  Set.of(lists.map(pairs => pairs.sorted_by(pair => (pair.left, pair.right)))).keys()
+}
