@@ -167,6 +167,14 @@ pub fn Design.exchange(edit self, exchange: Exchange) {
   }
 }
 
+pub fn Design.raise_limits(edit self, limits: [Size]) {
+  proved require limits.size == @limits.size
+  proved require every face, limit in @limits { limit <= limits[face] }
+  claim @trials == old @trials and @limits == limits
+
+  @limits = limits
+}
+
 // Puts each pair's repeats next to each other.
 pub fn Design.sort(edit self) {
   claim @trials.size == old @trials.size and @limits == old @limits

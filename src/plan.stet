@@ -84,11 +84,7 @@ pub fn make_plan(catalog: Catalog, guesses: [F64], request: Request) -> Plan {
         and rules == request.rules
         and session_count == request.session_count
         and sessions.has_same_pairs(result.trials, design.trials)
-        and design.limits == request.rules.tighten(
-          catalog.limits(request.default_limit, request.budget),
-          request.budget,
-          request.session_count,
-        )
+        and design.limits == catalog.limits(request.default_limit, request.budget)
         and identical(result.efficiency_bound, efficiency)
         and model.information(design.trials).cholesky() is some(information)
         and identical(result.standard_errors, model.standard_errors(information))
@@ -134,8 +130,7 @@ pub fn make_plan(catalog: Catalog, guesses: [F64], request: Request) -> Plan {
 fn find_design(model: Model, limits: [Size], request: Request) -> Design? {
   proved require request.budget <= most_trials(limits)
   claim if result is some(design) {
-    design.trials.size == request.budget
-      and design.limits == request.rules.tighten(limits, request.budget, request.session_count)
+    design.trials.size == request.budget and design.limits == limits
   }
 
   (budget, rules, session_count) = (request.budget, request.rules, request.session_count)
@@ -143,8 +138,7 @@ fn find_design(model: Model, limits: [Size], request: Request) -> Design? {
     return search.best_design(model, limits, budget, request.seed)
   }
 
-  tight = rules.tighten(limits, budget, session_count)
-  search.best_within_rules(model, tight, budget, rules, session_count, request.seed)
+  search.best_within_rules(model, limits, budget, rules, session_count, request.seed)
 }
 
 spec fn is_model_of(model: Model, catalog: Catalog, guesses: [F64]) -> Bool {

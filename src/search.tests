@@ -57,8 +57,7 @@ fn trials_within(
   rules: SessionRules,
   session_count: Size,
 ) -> List<Pair>? {
-  tight = rules.tighten(limits, budget, session_count)
-  design = try best_within_rules(sample.model(), tight, budget, rules, session_count, 1)
+  design = try best_within_rules(sample.model(), limits, budget, rules, session_count, 1)
   var sessions = List.filled(session_count, List<Pair>())
   for at, pair in design.trials { sessions[at % session_count].push(pair) }
   expect sessions.all(pairs => is_fair_session(pairs, rules))
@@ -83,4 +82,10 @@ test "finds nothing if the rules clash with each other, or leave a feature unmea
   (rules, feature_count) =
     each((SessionRules { unique_pairs: true, gap: 1 }, 1), (SessionRules { gap: 1 }, 3))
   expect trials_within(Sample.random(4, feature_count, 1), [4, 4, 4, 4], 4, rules, 1) is none
+}
+
+test "finds a design for many faces, though a session's last trial can show only two of them" {
+  (rules, length) = each((SessionRules { gap: 39 }, 100), (SessionRules { max_per_session: 1 }, 40))
+  limits = List.filled(80, Size(10 * length))
+  expect trials_within(Sample.random(80, 2, 1), limits, 10 * length, rules, 10) is not none
 }

@@ -5,8 +5,9 @@ part of search
 // A trial tries about this many new pairs that share no face with its own.
 const fresh_pairs = 600
 
-// Mending gives up after this many steps that leave no fewer clashes than it has had before.
-const most_idle_steps = 20_000
+// Mending gives up after this many steps for each face that leave it no nearer the end. A clash may
+// need one particular face, which it can only find by chance.
+const idle_steps_per_face = 2_000
 
 // How often a step of mending may add a clash, to get out of a corner.
 const setback_chance = 0.02
@@ -22,10 +23,15 @@ pub fn best_within_rules(
 ) -> Design? {
   claim if result is some(best) { best.trials.size == budget and best.limits == limits }
 
-  if budget > most_trials(limits) { return none }
+  tight = rules.tighten(limits, budget, session_count)
+  if budget > most_trials(tight) { return none }
   climbs = parallel.filled_by(start_count(limits.size, budget), start => {
     var rng = random.stream(seed, start)
-    free = try climb_from(Design.random(limits, budget, edit rng), model, edit rng)
+    var free = try climb_from(Design.random(tight, budget, edit rng), model, edit rng)
+
+    // The rules take over from here. The tight limits would let trials that aren't placed yet keep
+    // a face from the one that needs it.
+    free.design.raise_limits(limits)
     fit_to_rules(Timetable.deal(free.design, rules, session_count, edit rng), model, edit rng)
   })
 
@@ -136,7 +142,7 @@ fn best_fit(
 fn mend(edit timetable: Timetable, take suspects: Set<Size>, edit rng: random.Rng) -> Bool {
   var waiting = suspects.keys(), fewest = suspects.size, idle_steps = 0
   while not waiting.is_empty() {
-    if idle_steps >= most_idle_steps { return false }
+    if idle_steps >= idle_steps_per_face * timetable.design.limits.size { return false }
     pick = rng.below(waiting.size)
     suspect = waiting[pick]
     if not timetable.has_clash(suspect) {
