@@ -812,3 +812,42 @@ test "so they are with all three rules and a showing limit" with scenarios {
       """,
   )
 }
+
+const example_faces: [u8] = embed "../example/faces.csv"
+const example_guesses: [u8] = embed "../example/guesses.csv"
+
+fn with_example(scene: fn()) {
+  with_tool(() => {
+    write_file("faces", example_faces)
+    write_file("guesses", example_guesses)
+    scene()
+  })
+}
+
+fn printed_percent(options: Str) -> F64 {
+  last_number(design(options).stdout.lines()[5].trim_suffix("%"))
+}
+
+test "the example is reported as 97% or better under each of the ticket's rules" with scenarios {
+  set_time_limit(120s)
+  options = each(
+    "--trials 120 --sessions 4 --unique-pairs --max-per-session 4 --gap 2",
+    "--trials 120 --sessions 4 --max-showings 12 --unique-pairs --gap 2",
+    "--trials 48 --sessions 4 --max-per-session 1",
+  )
+  with_example(() => { expect printed_percent(options) >= 97.0 })
+}
+
+test "within the rules, each session has its own order, and the seed decides it" with scenarios {
+  set_time_limit(120s)
+  rules = each("--unique-pairs", "--max-per-session 1", "--gap 2", "--gap 7")
+  with_example(() => {
+    runs = [5, 5, 6].map(seed => {
+      expect design("--trials 36 --sessions 3 --seed {seed} {rules}").exit_code == 0
+      saved_rows()[1..].map(row => row[2..].sorted())
+    })
+
+    expect runs[0] == runs[1] and runs[0] != runs[2]
+    expect runs[0][..12] != runs[0][12..24] or runs[0][..12] != runs[0][24..]
+  })
+}

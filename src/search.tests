@@ -89,3 +89,17 @@ test "finds a design for many faces, though a session's last trial can show only
   limits = List.filled(80, Size(10 * length))
   expect trials_within(Sample.random(80, 2, 1), limits, 10 * length, rules, 10) is not none
 }
+
+test "finds the best of all designs that keep the rules, in small studies" {
+  seed = each(0..6)
+  rules = each(
+    SessionRules { unique_pairs: true },
+    SessionRules { max_per_session: 1 },
+    SessionRules { gap: 1 },
+    SessionRules { unique_pairs: true, max_per_session: 2, gap: 1 },
+  )
+  limits: List<Size> = [5, 5, 3, 2, 2, 1]
+  sample = Sample.random(6, 1 + seed % 3, seed)
+  found = sample.determinant(trials_within(sample, limits, 5, rules, 2) else panic("one exists"))
+  expect (found / sample.best_fair_determinant(limits, [3, 2], rules)).is_near(1.0, 1e-6)
+}

@@ -12,6 +12,16 @@ const idle_steps_per_face = 2_000
 // How often a step of mending may add a clash, to get out of a corner.
 const setback_chance = 0.02
 
+// A climb ends after this many passes in a row that each raise the efficiency by less than this.
+const most_idle_passes = 4
+const idle_progress = 1e-4
+
+// It also ends after the pass in which it has looked at this many trials.
+const most_visits = 1_000_000
+
+// How many times a pass tries to move each trial, both within its session and to any other.
+const stirs = 4
+
 // Returns the best design found that keeps the rules, with its trials in a timetable's order.
 pub fn best_within_rules(
   model: Model,
@@ -27,12 +37,15 @@ pub fn best_within_rules(
   if budget > most_trials(tight) { return none }
   climbs = parallel.filled_by(start_count(limits.size, budget), start => {
     var rng = random.stream(seed, start)
-    var free = try climb_from(Design.random(tight, budget, edit rng), model, edit rng)
+    var design = Design.random(tight, budget, edit rng)
+
+    // Without the rules, most starts climb to one design. A few go without, for variety.
+    if start % 4 != 3 { design = (try climb_from(design, model, edit rng)).design }
 
     // The rules take over from here. The tight limits would let trials that aren't placed yet keep
     // a face from the one that needs it.
-    free.design.raise_limits(limits)
-    fit_to_rules(Timetable.deal(free.design, rules, session_count, edit rng), model, edit rng)
+    design.raise_limits(limits)
+    fit_to_rules(Timetable.deal(design, rules, session_count, edit rng), model, edit rng)
   })
 
   best = try climbs.filter_map(climb => climb).max_by(climb => climb.standing.log_determinant)
@@ -44,8 +57,58 @@ fn fit_to_rules(take dealt: Timetable, model: Model, edit rng: random.Rng) -> Cl
   ridge = ridge_for(timetable.design, model)
   clashing = try place_all(edit timetable, model, ridge, edit rng)
   if not mend(edit timetable, clashing, edit rng) { return none }
-  standing = try Standing.of(model, model.information(timetable.design.trials))
+  if model.information(timetable.design.trials).cholesky() is none {
+    _ = try climb_within(edit timetable, model, ridge, edit rng)
+  }
+
+  standing = try climb_within(edit timetable, model, 0.0, edit rng)
   Climb { design: timetable.design, standing }
+}
+
+// Like `climb`, but no exchange may bring a clash. One that's in the way may not be once the trials
+// have been stirred, so it takes several idle passes to end this.
+fn climb_within(
+  edit timetable: Timetable,
+  model: Model,
+  ridge: F64,
+  edit rng: random.Rng,
+) -> Standing? {
+  trial_count = timetable.design.trials.size
+  var previous = -F64.infinity(), idle_passes = 0, visits = 0
+  loop {
+    var standing = try Standing.of(model, model.information(timetable.design.trials, ridge))
+    progress = (standing.log_determinant - previous) / F64(model.feature_count)
+    idle_passes = if progress < idle_progress { idle_passes + 1 } else { 0 }
+    if idle_passes == most_idle_passes or visits >= most_visits { return standing }
+    previous = standing.log_determinant
+    visits += trial_count
+
+    for at in 0..trial_count {
+      stir(edit timetable, at, edit rng)
+      first_trader = rng.below(trial_count)
+      traders = List.filled_by(
+        min(trial_count, least_traders),
+        step => Size((first_trader + step) % trial_count),
+      )
+      found = best_fit(edit timetable, standing.view, model, at, traders, least_gain, edit rng)
+      if found is some(exchange)
+          and standing.after(model, changes(timetable.design, exchange)) is some(next)
+          and next.log_determinant > standing.log_determinant
+          and timetable.attempt(exchange) {
+        standing = next
+      }
+    }
+  }
+}
+
+// Moves a trial at random within the rules, which costs no information. A trade takes its right
+// face, so it's flipped as well.
+fn stir(edit timetable: Timetable, at: Size, edit rng: random.Rng) {
+  _ = timetable.attempt(:replace(at, timetable.design.trials[at].flipped()))
+  for _ in 0..stirs {
+    _ = timetable.attempt(:swap(at, timetable.random_mate(at, edit rng)))
+    _ = timetable.attempt(:swap(at, rng.below(timetable.design.trials.size)))
+  }
 }
 
 // Places the trials in order. One that clashes changes places with a later one that fits, or else
