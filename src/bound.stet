@@ -15,12 +15,16 @@
 // times each pair's profit above the level. It's best to take the profit of the last pair that the
 // budget reaches, when each gets c trials in turn.
 //
+// A gap may keep the faces from all reaching their limits at once. Then the sum of limit * price
+// gives way to the most that any design's showings could cost.
+//
 // So every A and every list of prices gives a ceiling on the determinant. `Ceiling.of` works that
 // out, and the rest of this module only looks for the A and the prices that make it low.
 import ./design { Design, Pair }
 import ./matrix { Cholesky, Symmetric }
 import ./model { Model }
 import ./session_rules { SessionRules }
+import ./supply { Supply }
 
 const rounds = 200
 const sweeps_per_round = 4
@@ -49,12 +53,10 @@ pub fn efficiency_bound(
 
   budget = F64(design.trials.size)
   feature_count = F64(model.feature_count)
-  limits = rules.tighten(design.limits, design.trials.size, session_count)
-    .map(limit => F64(min(limit, design.trials.size)))
-  pair_limit: Size? = if rules.unique_pairs { session_count } else { none }
-  most = if pair_limit is some(limit) { F64(limit) } else { F64.infinity() }
+  supply = Supply.of(design, rules, session_count)
+  pair_limit = if rules.unique_pairs { F64(session_count) } else { F64.infinity() }
 
-  var reference = model.information(design.trials), prices = List.filled(limits.size, 0.0)
+  var reference = model.information(design.trials), prices = List.filled(model.face_count, 0.0)
   achieved =
     (reference.cholesky() else panic("the design measures every feature")).log_determinant()
   var bound = 0.0
@@ -63,27 +65,20 @@ pub fn efficiency_bound(
       first_temperature * (last_temperature / first_temperature).pow(F64(round) / F64(rounds))
     softness = temperature * feature_count / budget
     factor = reference.cholesky() else break
-    ceiling = Ceiling.of(
-      model,
-      factor,
-      prices,
-      limits,
-      budget,
-      pair_limit else design.trials.size,
-      reach * softness,
-    )
+    ceiling = Ceiling.of(model, factor, prices, supply, budget, pair_limit, reach * softness)
     bound = max(bound, ((achieved - ceiling.log_determinant) / feature_count).exp())
     if bound >= high_enough { break }
 
     // Share out the budget softly among the best pairs, and move toward that design.
     var shares = ceiling.contenders.map(each => Share {
       pair: each.pair,
+      // A pair that's far ahead has a full share anyway, and mustn't overflow.
       wanted: min((each.profit - ceiling.level) / softness, 4.0 * reach).exp(),
-      most,
+      most: pair_limit,
     })
 
     for _ in 0..sweeps_per_round {
-      adjust_prices(edit prices, edit shares, limits, budget, softness)
+      adjust_prices(edit prices, edit shares, supply, budget, softness)
     }
 
     step = 2.0 * temperature  // A longer step would overshoot, as the shares grow more sensitive.
@@ -109,15 +104,16 @@ fn Ceiling.of(
   model: Model,
   reference: Cholesky,
   prices: [F64],
-  limits: [F64],
+  supply: Supply,
   budget: F64,
-  pair_limit: Size,
+  pair_limit: F64,
   margin: F64,
 ) -> Ceiling {
   require prices.all(price => price >= 0.0)
 
   view = model.view(reference)
-  pair_count = (budget / F64(pair_limit)).ceil().to_int() else panic("a budget is small")
+  per_pair = min(pair_limit, budget)
+  pair_count = (budget / per_pair).ceil().to_int() else panic("a budget is small")
   var highest = Heap.of(List.filled(pair_count, -F64.infinity()), (a, b) => a < b)
   var level = -F64.infinity(), contenders = List<Contender>()
   for left in 0..model.face_count {
@@ -134,8 +130,8 @@ fn Ceiling.of(
   }
 
   contenders.retain(each => each.profit >= level - margin)
-  surplus = F64(pair_limit) * highest.unordered().sum(profit => profit - level)
-  most_worth = budget * level + surplus + matrix.dot(limits, prices)
+  surplus = per_pair * highest.unordered().sum(profit => profit - level)
+  most_worth = budget * level + surplus + supply.cost(prices)
   feature_count = F64(model.feature_count)
   Ceiling {
     log_determinant: reference.log_determinant()
@@ -155,7 +151,7 @@ fn Share.trials(self) -> F64 { min(@wanted, @most) }
 fn adjust_prices(
   edit prices: [F64],
   edit shares: [Share],
-  limits: [F64],
+  supply: Supply,
   budget: F64,
   softness: F64,
 ) {
@@ -166,6 +162,7 @@ fn adjust_prices(
     demands[share.pair.right] += share.trials()
   }
 
+  limits = supply.ration(demands, prices, softness)
   var responses = List<F64>()
   for face, demand in demands {
     // Each of a pair's two faces makes half of the correction.

@@ -96,3 +96,17 @@ test "with unique pairs, it's just under the true efficiency of a poor design" {
   bound = efficiency_bound(sample.model(), design, SessionRules { unique_pairs: true }, 100)
   expect 0.999 * efficiency < bound <= efficiency
 }
+
+// With a gap of 2, four trials can show only two faces twice. So the best are the gaps of 21 twice,
+// 14 and 4, and not 21 and 14 twice each.
+test "it allows for a gap that lets only some faces reach their limit" {
+  sample = Sample { rows: [[0.0], [1.0], [5.0], [9.0], [15.0], [21.0]], guesses: [0.0] }
+  (limits, rules) = (List.filled(6, Size(4)), SessionRules { gap: 2 })
+  best = sample.best_fair_determinant(limits, [4], rules)
+  expect best.is_near((2.0 * 441.0 + 196.0 + 16.0) / 4.0, 1e-9)
+
+  var rng = random.new(1)
+  design = Design.random(limits, 4, edit rng)
+  efficiency = sample.determinant(design.trials) / best
+  expect 0.99 * efficiency < efficiency_bound(sample.model(), design, rules) <= efficiency
+}

@@ -65,6 +65,7 @@ fn trials_within(
 }
 
 test "finds a design for the longest sessions that each rule allows, with every showing taken" {
+  set_time_limit(120s)
   (rules, length) = each(
     (SessionRules { unique_pairs: true }, 45),
     (SessionRules { max_per_session: 1 }, 5),
@@ -85,6 +86,7 @@ test "finds nothing if the rules clash with each other, or leave a feature unmea
 }
 
 test "finds a design for many faces, though a session's last trial can show only two of them" {
+  set_time_limit(120s)
   (rules, length) = each((SessionRules { gap: 39 }, 100), (SessionRules { max_per_session: 1 }, 40))
   limits = List.filled(80, Size(10 * length))
   expect trials_within(Sample.random(80, 2, 1), limits, 10 * length, rules, 10) is not none

@@ -73,6 +73,29 @@ pub fn SessionRules.tighten(self, limits: [Size], budget: Size, session_count: S
   limits.map(limit => Size(min(limit, most)))
 }
 
+// What the faces have beyond `usual` showings each comes to at most `spare` in all.
+pub data Allowance { usual: Int = 0, spare: Int = 0 }
+
+// A session is some runs of `gap + 1` trials, each of which shows a face at most once, and a few
+// trials that are left over. Only the faces in those can be shown more often than there are runs.
+pub fn SessionRules.allowance(
+  self,
+  face_count: Size,
+  budget: Size,
+  session_count: Size,
+) -> Allowance {
+  var allowance = Allowance {}
+  for session in 0..session_count {
+    length = (budget - session).ceil_div(session_count)
+    run = min(@gap, length - 1) + 1
+    most = @most_showings(face_count, length)
+    allowance.usual += min(most, length / run)
+    if most > length / run { allowance.spare += 2 * (length % run) }
+  }
+
+  allowance
+}
+
 // Checks finished lists, in running order. It shares nothing with the search that made them.
 pub fn SessionRules.are_kept_by(self, trials: [Trial]) -> Bool {
   if @unique_pairs and not has_unique_pairs(trials) { return false }

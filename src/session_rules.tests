@@ -72,3 +72,13 @@ test "a tightened limit still allows every session that keeps the rules" (small:
     expect small.rules().tighten([8, 1, 8, 8, 8], 8, 3)[..2] == [2 * longer + shorter, 1]
   }
 }
+
+test "the allowance covers every session that keeps the rules" {
+  (gap, length, most) = (each(1, 2), each(2..=4), each(1, 2))
+  rules = SessionRules { gap, max_per_session: most }
+  allowance = rules.allowance(6, length, 1)
+  for pairs in fair_sessions(6, length, rules) {
+    shown = List.filled_by(6, face => pairs.count(pair => pair.has(face)))
+    expect shown.sum(times => max(times - allowance.usual, 0)) <= allowance.spare
+  }
+}
