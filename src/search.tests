@@ -105,3 +105,11 @@ test "finds the best of all designs that keep the rules, in small studies" {
   found = sample.determinant(trials_within(sample, limits, 5, rules, 2) else panic("one exists"))
   expect (found / sample.best_fair_determinant(limits, [3, 2], rules)).is_near(1.0, 1e-6)
 }
+
+// The first session pairs off all four faces, so no replacement can change it.
+test "finds the best design where the rules leave little room to climb" {
+  (sample, rules) = (Sample.random(4, 2, each(0..40)), SessionRules { max_per_session: 1 })
+  limits = List.filled(4, Size(3))
+  found = sample.determinant(trials_within(sample, limits, 3, rules, 2) else panic("one exists"))
+  expect (found / sample.best_fair_determinant(limits, [2, 1], rules)).is_near(1.0, 1e-6)
+}

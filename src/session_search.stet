@@ -40,23 +40,30 @@ pub fn best_within_rules(
     var design = Design.random(tight, budget, edit rng)
 
     // Without the rules, most starts climb to one design. A few go without, for variety.
-    if start % 4 != 3 { design = (try climb_from(design, model, edit rng)).design }
+    is_wild = start % 4 == 3
+    if not is_wild { design = (try climb_from(design, model, edit rng)).design }
 
     // The rules take over from here. The tight limits would let trials that aren't placed yet keep
     // a face from the one that needs it.
     design.raise_limits(limits)
-    fit_to_rules(Timetable.deal(design, rules, session_count, edit rng), model, edit rng)
+    fit_to_rules(Timetable.deal(design, rules, session_count, edit rng), model, is_wild, edit rng)
   })
 
   best = try climbs.filter_map(climb => climb).max_by(climb => climb.standing.log_determinant)
   best.design
 }
 
-fn fit_to_rules(take dealt: Timetable, model: Model, edit rng: random.Rng) -> Climb? {
+fn fit_to_rules(
+  take dealt: Timetable,
+  model: Model,
+  is_wild: Bool,
+  edit rng: random.Rng,
+) -> Climb? {
   var timetable = dealt
   ridge = ridge_for(timetable.design, model)
   clashing = try place_all(edit timetable, model, ridge, edit rng)
   if not mend(edit timetable, clashing, edit rng) { return none }
+  if is_wild { scramble(edit timetable, edit rng) }
   if model.information(timetable.design.trials).cholesky() is none {
     _ = try climb_within(edit timetable, model, ridge, edit rng)
   }
@@ -231,6 +238,17 @@ fn mend(edit timetable: Timetable, take suspects: Set<Size>, edit rng: random.Rn
   }
 
   true
+}
+
+// Wanders off within the rules, since placing the trials steers even a random start to a few
+// designs.
+fn scramble(edit timetable: Timetable, edit rng: random.Rng) {
+  trial_count = timetable.design.trials.size
+  for step in 0..20 * trial_count {
+    exchange =
+      random_exchange(timetable.design, step % trial_count, rng.below(trial_count), edit rng)
+    _ = timetable.attempt(exchange)
+  }
 }
 
 fn random_exchange(design: Design, at: Size, other: Size, edit rng: random.Rng) -> Exchange {
