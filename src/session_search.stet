@@ -17,9 +17,9 @@ const most_idle_passes = 4
 const idle_progress = 1e-4
 
 // It also ends after the pass in which it has looked at this many trials.
-const most_visits = 1_000_000
+const most_visits = 300_000
 
-// How many times a pass tries to move each trial, both within its session and to any other.
+// How many times a pass tries to move each trial within its session.
 const stirs = 4
 
 // Returns the best design found that keeps the rules, with its trials in a timetable's order.
@@ -108,13 +108,12 @@ fn climb_within(
   }
 }
 
-// Moves a trial at random within the rules, which costs no information. A trade takes its right
+// Moves a trial at random within its session, which costs no information. A trade takes its right
 // face, so it's flipped as well.
 fn stir(edit timetable: Timetable, at: Size, edit rng: random.Rng) {
   _ = timetable.attempt(:replace(at, timetable.design.trials[at].flipped()))
   for _ in 0..stirs {
     _ = timetable.attempt(:swap(at, timetable.random_mate(at, edit rng)))
-    _ = timetable.attempt(:swap(at, rng.below(timetable.design.trials.size)))
   }
 }
 
@@ -198,7 +197,7 @@ fn best_fit(
     for side in Side.all {
       (first, second) = traded(current, timetable.design.trials[other], side)
       added_worth = model.worth(view, first) + model.worth(view, second) - lost
-      if added_worth > best.gain and timetable.admits(:trade(at, other, side)) {
+      if added_worth > best.gain and timetable.admits_trade(at, other, side) {
         best.consider(timetable.design, view, model, :trade(at, other, side), added_worth)
       }
     }

@@ -1,7 +1,7 @@
 // A design whose trials have their places in the sessions, and the clashes with the session rules
 // that this brings. With s sessions, trial `at` is in session `at % s`, and `at + s` runs next.
 import random
-import ./design { Design, Exchange, Pair }
+import ./design { Design, Exchange, Pair, Side, traded }
 import ./session_rules { SessionRules }
 
 pub type Timetable {
@@ -138,30 +138,45 @@ pub fn Timetable.is_used_up(self, at: Size, pair: Pair) -> Bool {
   @rules.unique_pairs and @met.has((at % @session_count, pair.unordered()))
 }
 
-// Whether the design allows the exchange, and the trials that it changes would have no clash.
-pub fn Timetable.admits(edit self, exchange: Exchange) -> Bool {
-  if not @design.allows(exchange) { return false }
-  undo = @undoing(exchange)
-  clashes = @exchange(exchange)
-  _ = @exchange(undo)
+// Whether a placed trial other than these two shows the face too close to the first of them.
+fn Timetable.shows_nearby(self, face: Size, at: Size, other: Size) -> Bool {
+  (first, last) = @reach(at)
+  for near in first..=last by @session_count {
+    if @design.trials[near].has(face) and @is_placed[near] and near != at and near != other {
+      return true
+    }
+  }
+
+  false
+}
+
+// Whether the design allows the trade, and its trials would have no clash. The first has to be
+// placed.
+pub fn Timetable.admits_trade(edit self, at: Size, other: Size, side: Side) -> Bool {
+  trade = Exchange.trade(at, other, side)
+  if not @design.allows(trade) { return false }
+
+  // Most trades can be ruled out much faster than they can be made and undone.
+  (first, _) = traded(@design.trials[at], @design.trials[other], side)
+  if @is_used_up(at, first) or @shows_nearby(first.right, at, other) { return false }
+
+  clashes = @exchange(trade)
+  _ = @exchange(trade)
   clashes.after == 0
 }
 
 // Makes the exchange if the design allows it and it adds at most this many clashes.
 pub fn Timetable.attempt(edit self, exchange: Exchange, tolerance: Int = 0) -> Bool {
   if not @design.allows(exchange) { return false }
-  undo = @undoing(exchange)
+  undo = match exchange {
+    :replace(at, _) => Exchange.replace(at, @design.trials[at])
+    :trade(_, _, _) | :swap(_, _) => exchange
+  }
+
   clashes = @exchange(exchange)
   if clashes.after - clashes.before <= tolerance { return true }
   _ = @exchange(undo)
   false
-}
-
-fn Timetable.undoing(self, exchange: Exchange) -> Exchange {
-  match exchange {
-    :replace(at, _) => :replace(at, @design.trials[at])
-    :trade(_, _, _) | :swap(_, _) => exchange
-  }
 }
 
 // The clashes of the trials that an exchange changes.

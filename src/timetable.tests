@@ -1,4 +1,3 @@
-import ./design { Side }
 import ./samples { SmallRules, all_pairs, is_fair_session }
 
 type Sessions = Int where 1 <= it <= 4
