@@ -78,6 +78,12 @@ test "finds a design for the longest sessions that each rule allows, with every 
   expect trials_within(Sample.random(10, 2, 1), limits, 3 * length, rules, 3) is not none
 }
 
+test "finds a design in which every volunteer sees each of many faces once, with none to spare" {
+  set_time_limit(120s)
+  rules = SessionRules { max_per_session: 1 }
+  expect trials_within(Sample.random(200, 2, 1), List.filled(200, 30), 3000, rules, 30) is not none
+}
+
 // With four faces and a gap of 1, a session can only go back and forth between two pairs.
 test "finds nothing if the rules clash with each other, or leave a feature unmeasured" {
   (rules, feature_count) =

@@ -9,8 +9,9 @@ const fresh_pairs = 600
 // need one particular face, which it can only find by chance.
 const idle_steps_per_face = 2_000
 
-// How often a step of mending may add a clash, to get out of a corner.
-const setback_chance = 0.02
+// How many steps of mending may add a clash, to get out of a corner, for each that finds the one
+// face that's needed.
+const setback_rate = 0.2
 
 // A climb ends after this many passes in a row that each raise the efficiency by less than this.
 const most_idle_passes = 4
@@ -111,7 +112,7 @@ fn climb_within(
 // Moves a trial at random within its session, which costs no information. A trade takes its right
 // face, so it's flipped as well.
 fn stir(edit timetable: Timetable, at: Size, edit rng: random.Rng) {
-  _ = timetable.attempt(:replace(at, timetable.design.trials[at].flipped()))
+  timetable.flip(at)
   for _ in 0..stirs {
     _ = timetable.attempt(:swap(at, timetable.random_mate(at, edit rng)))
   }
@@ -137,17 +138,49 @@ fn place_all(
     })
 
     if fitting is some(other) and timetable.attempt(:swap(at, other)) { continue }
-    found = best_fit(edit timetable, standing.view, model, at, later, -F64.infinity(), edit rng)
-    if found is some(exchange)
-        and standing.after(model, changes(timetable.design, exchange)) is some(next)
-        and timetable.attempt(exchange) {
-      standing = next
-    } else {
-      _ = clashing.add(at)
-    }
+    if not refit(edit timetable, edit standing, model, at, later, edit rng) { _ = clashing.add(at) }
   }
 
   clashing
+}
+
+// Ends a trial's clash by the best exchange. A trade changes only its right face, so if neither
+// face may stay and no other pair has showings left, it first trades for any face that may.
+fn refit(
+  edit timetable: Timetable,
+  edit standing: Standing,
+  model: Model,
+  at: Size,
+  later: [Size],
+  edit rng: random.Rng,
+) -> Bool {
+  is_open = timetable.open_faces(at)
+  for _ in 0..2 {
+    if not is_open[timetable.design.trials[at].left] { timetable.flip(at) }
+    found = best_fit(edit timetable, standing.view, model, at, later, -F64.infinity(), edit rng)
+    if found is none and is_open[timetable.design.trials[at].left] { return false }
+    exchange =
+      found else trade_for_open_face(timetable.design, is_open, at, later) else return false
+    next = standing.after(model, changes(timetable.design, exchange)) else return false
+    if not timetable.attempt(exchange) { return false }
+    standing = next
+    if found is not none { return true }
+  }
+
+  false
+}
+
+fn trade_for_open_face(design: Design, is_open: [Bool], at: Size, others: [Size]) -> Exchange? {
+  for other in others {
+    for side in Side.all {
+      (first, _) = traded(design.trials[at], design.trials[other], side)
+      if is_open[first.right] and design.allows(:trade(at, other, side)) {
+        return :trade(at, other, side)
+      }
+    }
+  }
+
+  none
 }
 
 // Some of the trials after this one, with those of its own session first.
@@ -209,9 +242,10 @@ fn best_fit(
 // Makes random exchanges around the clashes, whatever information that costs, until there are none.
 // Every clash has one of its trials among the suspects.
 fn mend(edit timetable: Timetable, take suspects: Set<Size>, edit rng: random.Rng) -> Bool {
+  face_count = timetable.design.limits.size
   var waiting = suspects.keys(), fewest = suspects.size, idle_steps = 0
   while not waiting.is_empty() {
-    if idle_steps >= idle_steps_per_face * timetable.design.limits.size { return false }
+    if idle_steps >= idle_steps_per_face * face_count { return false }
     pick = rng.below(waiting.size)
     suspect = waiting[pick]
     if not timetable.has_clash(suspect) {
@@ -228,7 +262,8 @@ fn mend(edit timetable: Timetable, take suspects: Set<Size>, edit rng: random.Rn
       rng.below(timetable.design.trials.size)
     }
 
-    tolerance = if rng.chance(setback_chance) { 1 } else { 0 }
+    if rng.chance(0.5) { timetable.flip(at) }
+    tolerance = if rng.chance(setback_rate / F64(face_count)) { 1 } else { 0 }
     if timetable.attempt(random_exchange(timetable.design, at, other, edit rng), tolerance) {
       for changed in [at, other] {
         if suspects.add(changed) { waiting.push(changed) }
@@ -252,12 +287,11 @@ fn scramble(edit timetable: Timetable, edit rng: random.Rng) {
 
 fn random_exchange(design: Design, at: Size, other: Size, edit rng: random.Rng) -> Exchange {
   (left, right) = (rng.below(design.limits.size), rng.below(design.limits.size))
-  match rng.below(6) {
+  match rng.below(5) {
     0 => :swap(at, other)
     1 => :trade(at, other, :left)
     2 => :trade(at, other, :right)
     3 => :replace(at, Pair { left, right })
-    4 => :replace(at, Pair { left: design.trials[at].left, right })
-    else => :replace(at, Pair { left: design.trials[at].right, right })
+    else => :replace(at, Pair { ..design.trials[at], right })
   }
 }

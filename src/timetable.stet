@@ -165,6 +165,11 @@ pub fn Timetable.admits_trade(edit self, at: Size, other: Size, side: Side) -> B
   clashes.after == 0
 }
 
+// Swaps a trial's sides, which no rule looks at.
+pub fn Timetable.flip(edit self, at: Size) {
+  @design.exchange(:replace(at, @design.trials[at].flipped()))
+}
+
 // Makes the exchange if the design allows it and it adds at most this many clashes.
 pub fn Timetable.attempt(edit self, exchange: Exchange, tolerance: Int = 0) -> Bool {
   if not @design.allows(exchange) { return false }
