@@ -1,9 +1,12 @@
-// The search within session rules. It starts from a design that's good without them, and changes
-// as little of that as it can.
+// The search within session rules. It deals out a design that's good without them, gets rid of the
+// clashes, and then climbs again by exchanges that bring none.
 part of search
 
 // A trial tries about this many new pairs that share no face with its own.
 const fresh_pairs = 600
+
+// Placing the trials stops looking far and wide for a way out of a clash after this many misses.
+const most_wide_misses = 20
 
 // Mending gives up after this many steps for each face that leave it no nearer the end. A clash may
 // need one particular face, which it can only find by chance.
@@ -98,7 +101,14 @@ fn climb_within(
         min(trial_count, least_traders),
         step => Size((first_trader + step) % trial_count),
       )
-      found = best_fit(edit timetable, standing.view, model, at, traders, least_gain, edit rng)
+      found = best_fit(
+        edit timetable,
+        standing.view,
+        model,
+        at,
+        Scope { traders, fresh_pairs, least_gain },
+        edit rng,
+      )
       if found is some(exchange)
           and standing.after(model, changes(timetable.design, exchange)) is some(next)
           and next.log_determinant > standing.log_determinant
@@ -131,14 +141,22 @@ fn place_all(
   for at in 0..timetable.design.trials.size {
     if timetable.place(at) == 0 { continue }
     is_open = timetable.open_faces(at)
-    later = later_trials(timetable, at, edit rng)
+    later = later_trials(timetable, at, breadth: 1, edit rng)
     fitting = later.first_where(other => {
       pair = timetable.design.trials[other]
       is_open[pair.left] and is_open[pair.right] and not timetable.is_used_up(at, pair)
     })
 
     if fitting is some(other) and timetable.attempt(:swap(at, other)) { continue }
-    if not refit(edit timetable, edit standing, model, at, later, edit rng) { _ = clashing.add(at) }
+    if refit(edit timetable, edit standing, model, at, breadth: 1, edit rng) { continue }
+
+    // There may be just one pair or one trade left, which a sample would miss.
+    if clashing.size < most_wide_misses
+        and refit(edit timetable, edit standing, model, at, model.face_count, edit rng) {
+      continue
+    }
+
+    _ = clashing.add(at)
   }
 
   clashing
@@ -151,13 +169,15 @@ fn refit(
   edit standing: Standing,
   model: Model,
   at: Size,
-  later: [Size],
+  breadth: Size,
   edit rng: random.Rng,
 ) -> Bool {
   is_open = timetable.open_faces(at)
+  later = later_trials(timetable, at, breadth, edit rng)
+  scope = Scope { traders: later, fresh_pairs: breadth * fresh_pairs, least_gain: -F64.infinity() }
   for _ in 0..2 {
     if not is_open[timetable.design.trials[at].left] { timetable.flip(at) }
-    found = best_fit(edit timetable, standing.view, model, at, later, -F64.infinity(), edit rng)
+    found = best_fit(edit timetable, standing.view, model, at, scope, edit rng)
     if found is none and is_open[timetable.design.trials[at].left] { return false }
     exchange =
       found else trade_for_open_face(timetable.design, is_open, at, later) else return false
@@ -184,12 +204,12 @@ fn trade_for_open_face(design: Design, is_open: [Bool], at: Size, others: [Size]
 }
 
 // Some of the trials after this one, with those of its own session first.
-fn later_trials(timetable: Timetable, at: Size, edit rng: random.Rng) -> List<Size> {
+fn later_trials(timetable: Timetable, at: Size, breadth: Size, edit rng: random.Rng) -> List<Size> {
   var later = List<Size>()
   for stride in [timetable.session_count, 1] {
     count = (timetable.design.trials.size - 1 - at) / stride
     first = rng.below(count + 1)
-    for step in 0..min(count, least_traders / 2) {
+    for step in 0..min(count, breadth * least_traders / 2) {
       later.push(at + stride * (1 + (first + step) % count))
     }
   }
@@ -197,25 +217,27 @@ fn later_trials(timetable: Timetable, at: Size, edit rng: random.Rng) -> List<Si
   later
 }
 
-// The best exchange for a trial that leaves it with no clash, if one gains more than `least`.
+// Where to look for an exchange, and what it has to gain.
+type Scope { traders: List<Size>, fresh_pairs: Size, least_gain: F64 }
+
+// The best exchange for a trial that leaves it with no clash.
 fn best_fit(
   edit timetable: Timetable,
   view: View,
   model: Model,
   at: Size,
-  traders: [Size],
-  least: F64,
+  scope: Scope,
   edit rng: random.Rng,
 ) -> Exchange? {
   current = timetable.design.trials[at]
   current_worth = model.worth(view, current)
   is_open = timetable.open_faces(at)
-  var best = Best { gain: least }
+  var best = Best { gain: scope.least_gain }
 
   var free = List.filled_by(model.face_count, face => Size(face))
   free.retain(face => is_open[face] and (current.has(face) or timetable.design.has_room(face)))
   kept = [current.left, current.right].filter(face => is_open[face])
-  for left in kept + rng.sample(free, min(free.size, fresh_pairs.ceil_div(free.size + 1))) {
+  for left in kept + rng.sample(free, min(free.size, scope.fresh_pairs.ceil_div(free.size + 1))) {
     for right in free {
       pair = Pair { left, right }
       added_worth = model.worth(view, pair) - current_worth
@@ -225,7 +247,7 @@ fn best_fit(
     }
   }
 
-  for other in traders {
+  for other in scope.traders {
     lost = current_worth + model.worth(view, timetable.design.trials[other])
     for side in Side.all {
       (first, second) = traded(current, timetable.design.trials[other], side)
