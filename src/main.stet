@@ -46,6 +46,7 @@ claim before io.save(_, file, _) {
         and is_request_given(options, request)
         and rules.lists_trials(file, catalog, made.trials)
         and rules.keeps_rules(file, catalog, options.trials, options.max_showings)
+        and rules.keeps_session_rules(file, catalog, request.rules)
     }
   }
 }
@@ -147,6 +148,7 @@ fn run(options: Options) {
   has_mark = faces_file.starts_with(report.byte_order_mark)
   lists = report.session_lists(catalog, chosen.trials, has_mark)
   proof rules.rules_carry_over(lists, catalog, chosen.trials, options.max_showings)
+  proof rules.session_rules_carry_over(lists, catalog, chosen.trials, request.rules)
   {
     io.save(options.out.path(), lists)
     io.with_stdout(add => add(report.summary(catalog, guesses, request, chosen)))

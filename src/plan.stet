@@ -61,7 +61,7 @@ pub fn make_plan(catalog: Catalog, guesses: [F64], request: Request) -> Plan {
     }
   }
 
-  claim if succeeds { request.rules.are_kept_by(result.trials) }
+  claim if succeeds { request.rules.hold_for(result.trials) }
 
   // There's a plan only if the features can be told apart. If they can't, the refusal names them.
   claim if succeeds { axes.find_axes(catalog) returned _ }

@@ -2,6 +2,9 @@
 import csv
 import system
 import ./plan { Count }
+import ./session_rules {
+  SessionRules, are_faces_apart, are_pairs_unique, is_no_face_over, times_in_session,
+}
 import ./sessions { Trial, times_shown }
 import ./study { Catalog }
 
@@ -21,6 +24,57 @@ pub spec fn keeps_rules(file: [u8], catalog: Catalog, budget: Int, default_limit
 
 spec fn showings(rows: [List<List<u8>>], name: [u8]) -> Int {
   rows.count(row => row.get(2) == name or row.get(3) == name)
+}
+
+// Rule 10 of NOTES.md, likewise. A row is a session, a trial's number and two names.
+pub spec fn keeps_session_rules(file: [u8], catalog: Catalog, rules: SessionRules) -> Bool {
+  rows = rows_of(file)
+  rows.size >= 1
+    and (every row in rows[1..] { row.size == 4 })
+    and (if rules.unique_pairs { repeats_no_pair(rows[1..]) })
+    and (if rules.max_per_session is some(most) { shows_none_over(rows[1..], catalog, most) })
+    and (if rules.gap > 0 { keeps_gap(rows[1..], rules.gap) })
+}
+
+spec fn repeats_no_pair(rows: [List<List<u8>>]) -> Bool {
+  every later in 0..rows.size {
+    every earlier in 0..later {
+      (a, b) = (rows[earlier], rows[later])
+      if a.get(0) == b.get(0) {
+        not (a.get(2) == b.get(2) and a.get(3) == b.get(3))
+          and not (a.get(2) == b.get(3) and a.get(3) == b.get(2))
+      }
+    }
+  }
+}
+
+spec fn shows_none_over(rows: [List<List<u8>>], catalog: Catalog, most: Int) -> Bool {
+  every session: Size {
+    every face in catalog.faces { session_showings(rows, session, face.name) <= most }
+  }
+}
+
+spec fn session_showings(rows: [List<List<u8>>], session: Int, name: [u8]) -> Int {
+  rows.count(
+    row => row.get(0) == signed_decimal(session + 1) and (row.get(2) == name or row.get(3) == name)
+  )
+}
+
+// Two rows of a session that share a name have enough rows between them, all of that session.
+spec fn keeps_gap(rows: [List<List<u8>>], gap: Int) -> Bool {
+  every later in 0..rows.size {
+    every earlier in 0..later {
+      (a, b) = (rows[earlier], rows[later])
+      if a.get(0) == b.get(0)
+          and (a.get(2) == b.get(2)
+            or a.get(2) == b.get(3)
+            or a.get(3) == b.get(2)
+            or a.get(3) == b.get(3)) {
+        later - earlier - 1 >= gap
+          and every between in earlier..later { rows[between].get(0) == a.get(0) }
+      }
+    }
+  }
 }
 
 // The file is valid CSV, with a header and then a row for each of these trials, in order.
@@ -77,5 +131,75 @@ proof fn names_count_as_faces(
 
   if trials.size > 0 {
     names_count_as_faces(rows[..rows.size - 1], catalog, trials[..trials.size - 1], face)
+  }
+}
+
+// The same goes for the session rules.
+pub proof fn session_rules_carry_over(
+  file: [u8],
+  catalog: Catalog,
+  trials: [Trial],
+  rules: SessionRules,
+) {
+  require lists_trials(file, catalog, trials) and rules.hold_for(trials)
+  claim keeps_session_rules(file, catalog, rules)
+
+  rows = rows_of(file)[1..]
+  prove every at, trial in trials { is_row_for(rows[at], catalog, trial) }
+  if rules.unique_pairs { unique_pairs_carry_over(rows, catalog, trials) }
+  if rules.gap > 0 { gap_carries_over(rows, catalog, trials, rules.gap) }
+  prove every session: Size {
+    every at, face in catalog.faces {
+      session_showings(rows, session, face.name) == times_in_session(trials, session, at)
+    }
+  } by {
+    names_count_in_session(rows, catalog, trials, session, at)
+  }
+}
+
+proof fn unique_pairs_carry_over(rows: [List<List<u8>>], catalog: Catalog, trials: [Trial]) {
+  require rows.size == trials.size and are_pairs_unique(trials)
+  require every at, trial in trials { is_row_for(rows[at], catalog, trial) }
+  claim repeats_no_pair(rows)
+
+  sessions_read_back(rows, catalog, trials)
+}
+
+proof fn gap_carries_over(rows: [List<List<u8>>], catalog: Catalog, trials: [Trial], gap: Int) {
+  require rows.size == trials.size and are_faces_apart(trials, gap)
+  require every at, trial in trials { is_row_for(rows[at], catalog, trial) }
+  claim keeps_gap(rows, gap)
+
+  sessions_read_back(rows, catalog, trials)
+}
+
+proof fn sessions_read_back(rows: [List<List<u8>>], catalog: Catalog, trials: [Trial]) {
+  require rows.size == trials.size
+  require every at, trial in trials { is_row_for(rows[at], catalog, trial) }
+  claim every a in 0..rows.size {
+    every b in 0..rows.size {
+      (rows[a].get(0) == rows[b].get(0)) == (trials[a].session == trials[b].session)
+    }
+  } by {
+    distinct_ints_print_differently(trials[a].session + 1, trials[b].session + 1)
+  }
+}
+
+proof fn names_count_in_session(
+  rows: [List<List<u8>>],
+  catalog: Catalog,
+  trials: [Trial],
+  session: Size,
+  face: Int,
+) {
+  require 0 <= face < catalog.faces.size and rows.size == trials.size
+  require every at, trial in trials { is_row_for(rows[at], catalog, trial) }
+  claim session_showings(rows, session, catalog.faces[face].name)
+    == times_in_session(trials, session, face)
+  decreases trials.size
+
+  if trials.size > 0 {
+    distinct_ints_print_differently(trials[trials.size - 1].session + 1, session + 1)
+    names_count_in_session(rows[..rows.size - 1], catalog, trials[..trials.size - 1], session, face)
   }
 }

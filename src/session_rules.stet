@@ -35,6 +35,19 @@ pub data Overrun { rule: Rule, longest: i128 }
 
 // The first rule that no session of this length can keep, whichever of the faces it shows.
 pub fn SessionRules.overrun(self, face_count: Size, length: Size) -> Overrun? {
+  // The ticket's three conditions, in its order.
+  spec too_few_pairs = @unique_pairs and 2 * length > face_count * (face_count - 1)
+  spec too_few_showings = @max_per_session is some(cap) and 2 * length > face_count * cap
+  spec too_few_faces = @gap > 0 and face_count < 2 * min(length, @gap + 1)
+  claim match result {
+    none => not too_few_pairs and not too_few_showings and not too_few_faces
+    some(found) => match found.rule {
+      :unique_pairs => too_few_pairs
+      :max_per_session => too_few_showings and not too_few_pairs
+      :gap => too_few_faces and not too_few_pairs and not too_few_showings
+    }
+  }
+
   faces = i128(face_count)
   pair_count = faces * (faces - 1) / 2
   if @unique_pairs and length > pair_count {
@@ -96,16 +109,69 @@ pub fn SessionRules.allowance(
   allowance
 }
 
+// Rule 10 of NOTES.md, of trials in running order.
+pub spec fn SessionRules.hold_for(self, trials: [Trial]) -> Bool {
+  (if @unique_pairs { are_pairs_unique(trials) })
+    and (if @max_per_session is some(most) { is_no_face_over(trials, most) })
+    and (if @gap > 0 { are_faces_apart(trials, @gap) })
+}
+
+pub spec fn are_pairs_unique(trials: [Trial]) -> Bool {
+  every later in 0..trials.size {
+    every earlier in 0..later {
+      if trials[earlier].session == trials[later].session {
+        not sessions.is_either_way(trials[earlier].pair, trials[later].pair)
+      }
+    }
+  }
+}
+
+pub spec fn is_no_face_over(trials: [Trial], most: Int) -> Bool {
+  every session: Size, face: Size { times_in_session(trials, session, face) <= most }
+}
+
+pub spec fn times_in_session(trials: [Trial], session: Int, face: Int) -> Int {
+  trials.count(
+    trial => trial.session == session and (trial.pair.left == face or trial.pair.right == face)
+  )
+}
+
+// Each session's trials are together, so those between two of them are its own.
+pub spec fn are_faces_apart(trials: [Trial], gap: Int) -> Bool {
+  (every at in 1..trials.size { trials[at - 1].session <= trials[at].session })
+    and every later in 0..trials.size {
+      every earlier in 0..later {
+        if trials[earlier].session == trials[later].session
+            and share_face(trials[earlier].pair, trials[later].pair) {
+          later - earlier - 1 >= gap
+        }
+      }
+    }
+}
+
+spec fn share_face(a: Pair, b: Pair) -> Bool {
+  a.left == b.left or a.left == b.right or a.right == b.left or a.right == b.right
+}
+
 // Checks finished lists, in running order. It shares nothing with the search that made them.
 pub fn SessionRules.are_kept_by(self, trials: [Trial]) -> Bool {
+  claim if result { @hold_for(trials) }
+
   if @unique_pairs and not has_unique_pairs(trials) { return false }
   if @max_per_session is some(most) and not shows_at_most(trials, most) { return false }
   @gap == 0 or has_gap(trials, @gap)
 }
 
 fn has_unique_pairs(trials: [Trial]) -> Bool {
+  claim if result { are_pairs_unique(trials) }
+
   var seen = Set<(Size, Pair)>()
-  for trial in trials {
+  for at, trial in trials {
+    invariant are_pairs_unique(trials[..at])
+    invariant every done in 0..at {
+      seen.has((trials[done].session, trials[done].pair.unordered()))
+    }
+
     if not seen.add((trial.session, trial.pair.unordered())) { return false }
   }
 
@@ -113,8 +179,14 @@ fn has_unique_pairs(trials: [Trial]) -> Bool {
 }
 
 fn shows_at_most(trials: [Trial], most: PerSession) -> Bool {
+  claim if result { is_no_face_over(trials, most) }
+
   var shown = Map<(Size, Size), Int>()
-  for trial in trials {
+  for at, trial in trials {
+    invariant every session: Size, face: Size {
+      times_in_session(trials[..at], session, face) <= (shown.get((session, face)) else 0)
+    }
+
     shown.increment((trial.session, trial.pair.left))
     shown.increment((trial.session, trial.pair.right))
   }
@@ -123,8 +195,19 @@ fn shows_at_most(trials: [Trial], most: PerSession) -> Bool {
 }
 
 fn has_gap(trials: [Trial], gap: Gap) -> Bool {
+  claim if result { are_faces_apart(trials, gap) }
+
   var last_shown = Map<(Size, Size), Size>()
   for at, trial in trials {
+    invariant are_faces_apart(trials[..at], gap)
+    invariant every done in 0..at {
+      last_shown.get((trials[done].session, trials[done].pair.left)) is some(last) and done <= last
+    }
+
+    invariant every done in 0..at {
+      last_shown.get((trials[done].session, trials[done].pair.right)) is some(last) and done <= last
+    }
+
     // Another session's trials mustn't count toward a gap.
     if at > 0 and trial.session < trials[at - 1].session { return false }
     left = (trial.session, trial.pair.left)

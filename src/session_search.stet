@@ -57,12 +57,19 @@ pub fn best_within_rules(
   best.design
 }
 
+// The same budget and the same limits.
+spec fn has_same_bounds(a: Design, b: Design) -> Bool {
+  a.trials.size == b.trials.size and a.limits == b.limits
+}
+
 fn fit_to_rules(
   take dealt: Timetable,
   model: Model,
   is_wild: Bool,
   edit rng: random.Rng,
 ) -> Climb? {
+  claim if result is some(climb) { has_same_bounds(climb.design, (old dealt).design) }
+
   var timetable = dealt
   ridge = ridge_for(timetable.design, model)
   clashing = try place_all(edit timetable, model, ridge, edit rng)
@@ -84,6 +91,8 @@ fn climb_within(
   ridge: F64,
   edit rng: random.Rng,
 ) -> Standing? {
+  claim has_same_bounds(timetable.design, old timetable.design)
+
   trial_count = timetable.design.trials.size
   var previous = -F64.infinity(), idle_passes = 0, visits = 0
   loop {
@@ -136,6 +145,8 @@ fn place_all(
   ridge: F64,
   edit rng: random.Rng,
 ) -> Set<Size>? {
+  claim has_same_bounds(timetable.design, old timetable.design)
+
   var standing = try Standing.of(model, model.information(timetable.design.trials, ridge))
   var clashing = Set<Size>()
   for at in 0..timetable.design.trials.size {
@@ -172,6 +183,8 @@ fn refit(
   breadth: Size,
   edit rng: random.Rng,
 ) -> Bool {
+  claim has_same_bounds(timetable.design, old timetable.design)
+
   is_open = timetable.open_faces(at)
   later = later_trials(timetable, at, breadth, edit rng)
   scope = Scope { traders: later, fresh_pairs: breadth * fresh_pairs, least_gain: -F64.infinity() }
@@ -229,6 +242,8 @@ fn best_fit(
   scope: Scope,
   edit rng: random.Rng,
 ) -> Exchange? {
+  claim has_same_bounds(timetable.design, old timetable.design)
+
   current = timetable.design.trials[at]
   current_worth = model.worth(view, current)
   is_open = timetable.open_faces(at)
@@ -264,6 +279,8 @@ fn best_fit(
 // Makes random exchanges around the clashes, whatever information that costs, until there are none.
 // Every clash has one of its trials among the suspects.
 fn mend(edit timetable: Timetable, take suspects: Set<Size>, edit rng: random.Rng) -> Bool {
+  claim has_same_bounds(timetable.design, old timetable.design)
+
   face_count = timetable.design.limits.size
   var waiting = suspects.keys(), fewest = suspects.size, idle_steps = 0
   while not waiting.is_empty() {
@@ -299,6 +316,8 @@ fn mend(edit timetable: Timetable, take suspects: Set<Size>, edit rng: random.Rn
 // Wanders off within the rules, since placing the trials steers even a random start to a few
 // designs.
 fn scramble(edit timetable: Timetable, edit rng: random.Rng) {
+  claim has_same_bounds(timetable.design, old timetable.design)
+
   trial_count = timetable.design.trials.size
   for step in 0..20 * trial_count {
     exchange =

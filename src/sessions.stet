@@ -53,7 +53,7 @@ pub spec fn has_same_pairs(trials: [Trial], pairs: [Pair]) -> Bool {
   }
 }
 
-spec fn is_either_way(a: Pair, b: Pair) -> Bool {
+pub spec fn is_either_way(a: Pair, b: Pair) -> Bool {
   a == b or (a.left == b.right and a.right == b.left)
 }
 

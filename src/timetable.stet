@@ -12,6 +12,9 @@ pub type Timetable {
   shown: Map<(Size, Size), Size>,  // The placed trials, by session and face.
   met: Map<(Size, Pair), Size>,    // The placed trials, by session and pair.
 }
+  claim every method {
+    @design.trials.size == old @design.trials.size and @design.limits == old @design.limits
+  }
 
 // Shares each pair's repeats evenly among the sessions, in a random order. No trial is placed yet.
 pub fn Timetable.deal(
@@ -20,6 +23,9 @@ pub fn Timetable.deal(
   session_count: Size,
   edit rng: random.Rng,
 ) -> Timetable {
+  claim result.design.trials.size == (old design).trials.size
+  claim result.design.limits == (old design).limits
+
   design.sort()
   for at in 0..design.trials.size {
     design.exchange(:swap(at, at - session_count * rng.below(at / session_count + 1)))
