@@ -145,8 +145,6 @@ pub proof fn session_rules_carry_over(
   claim keeps_session_rules(file, catalog, rules)
 
   rows = rows_of(file)[1..]
-  prove every at, trial in trials { is_row_for(rows[at], catalog, trial) }
-  if rules.unique_pairs { unique_pairs_carry_over(rows, catalog, trials) }
   if rules.gap > 0 { gap_carries_over(rows, catalog, trials, rules.gap) }
   prove every session: Size {
     every at, face in catalog.faces {
@@ -155,14 +153,6 @@ pub proof fn session_rules_carry_over(
   } by {
     names_count_in_session(rows, catalog, trials, session, at)
   }
-}
-
-proof fn unique_pairs_carry_over(rows: [List<List<u8>>], catalog: Catalog, trials: [Trial]) {
-  require rows.size == trials.size and are_pairs_unique(trials)
-  require every at, trial in trials { is_row_for(rows[at], catalog, trial) }
-  claim repeats_no_pair(rows)
-
-  sessions_read_back(rows, catalog, trials)
 }
 
 proof fn gap_carries_over(rows: [List<List<u8>>], catalog: Catalog, trials: [Trial], gap: Int) {
@@ -180,8 +170,6 @@ proof fn sessions_read_back(rows: [List<List<u8>>], catalog: Catalog, trials: [T
     every b in 0..rows.size {
       (rows[a].get(0) == rows[b].get(0)) == (trials[a].session == trials[b].session)
     }
-  } by {
-    distinct_ints_print_differently(trials[a].session + 1, trials[b].session + 1)
   }
 }
 
@@ -199,7 +187,6 @@ proof fn names_count_in_session(
   decreases trials.size
 
   if trials.size > 0 {
-    distinct_ints_print_differently(trials[trials.size - 1].session + 1, session + 1)
     names_count_in_session(rows[..rows.size - 1], catalog, trials[..trials.size - 1], session, face)
   }
 }

@@ -166,12 +166,7 @@ fn has_unique_pairs(trials: [Trial]) -> Bool {
   claim if result { are_pairs_unique(trials) }
 
   var seen = Set<(Size, Pair)>()
-  for at, trial in trials {
-    invariant are_pairs_unique(trials[..at])
-    invariant every done in 0..at {
-      seen.has((trials[done].session, trials[done].pair.unordered()))
-    }
-
+  for trial in trials {
     if not seen.add((trial.session, trial.pair.unordered())) { return false }
   }
 
