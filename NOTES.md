@@ -35,11 +35,12 @@ None.
   than a millionth. That takes values of about a billion times the differences that matter, or less
   if features are also hard to tell apart. A far-off face does the design no harm short of that.
 - The session rules are `--unique-pairs`, `--max-per-session` and `--gap`. `--gap 0` is no rule, so
-  it changes no list and is named in no message.
+  it changes no list and is named in no message. As with `--seed`, a number too large for 64 bits is
+  a mistake in the input.
 - After the refusals for tangled features and for the budget comes the one for a session that's
   longer than a rule allows with these faces. It names the first such rule, in the order above.
 - If the search finds no design within the session rules, it says that, and names them. The guesses
-  or a feature's values are blamed only if they also leave no design without the rules.
+  or a feature's values are blamed only if there's no design without the rules either.
 - Sessions differ in length by at most one trial, with the longer ones first. With no session rule,
   they share each pair's repeats evenly. There can't be more sessions than trials.
 - The order in a session is random within the session rules, so without `--gap` a face may come

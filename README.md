@@ -39,6 +39,59 @@ With 300 faces and 3,000 trials it takes about a second, and with 2,000 faces, 2
 10,000 trials about a minute. There's no cap on faces, but time and memory grow with the square of
 their number, and 10,000 take minutes and some 2.5 GB. If memory runs out, the exit code is 102.
 
+## Session rules
+
+A volunteer runs one session, and remembers the answers. Three options control what one volunteer
+sees. They work alone, together, and with the other options.
+
+- `--unique-pairs`: no pair comes twice in a session, whichever face is on the left. It may come
+  again in another session.
+- `--max-per-session N`: no face is in more than N trials of a session, for N of at least 1. The
+  limits for the whole study still apply, and a face's own `max_showings` doesn't lift this one.
+- `--gap N`: at least N other trials come between any two of a session that show the same face. 0 is
+  no rule, and a gap doesn't reach into the next session.
+
+For example:
+
+    tmp/main example/faces.csv example/guesses.csv --trials 120 --sessions 4 \
+      --unique-pairs --max-per-session 4 --gap 2 --out tmp/lists.csv
+
+prints
+
+    Trials                   120
+    Sessions                 4
+    Different pairs          36
+    Faces used               21 of 24
+    Most showings of a face  16
+    D-efficiency             at least 99.8%
+
+    Feature    Guess  Standard error
+    wrinkles     2.5          0.4829
+    gray_hair    1.5          0.4188
+    jaw_mm      0.03         0.01157
+
+The efficiency compares the design with the best that also keeps your rules, so look at the standard
+errors to see what the rules cost. The order is still random within the rules, but the sessions may
+no longer share a pair's repeats evenly.
+
+With F faces that may be shown, a session can't be longer than:
+
+| Option | Trials, rounded down |
+|-|-|
+| `--unique-pairs` | F × (F − 1) / 2 |
+| `--max-per-session N` | F × N / 2 |
+| `--gap N` | F / 2, if F is less than 2 × (N + 1) |
+
+If one is, there's no design, and the message gives the first such option and its longest session.
+
+Rules can be too tight in other ways. **The search can miss a design when they're very tight,** as
+when the gap is nearly half the number of faces, or the limits leave no showing to spare. It then
+says that it found none, and names your rules. Another `--seed` may find one. A design that's found
+under such rules may also be further from the best than usual.
+
+With 300 faces and 3,000 trials in 50 sessions, all three rules take a few seconds. With 1000000
+trials they take minutes.
+
 ## The input
 
 Both files are CSV in UTF-8 (in Excel, "CSV UTF-8"). Names may be in Japanese.
@@ -92,9 +145,9 @@ information matrix, and the search exchanges pairs to raise that matrix's determ
 - **The standard errors** are the large-sample ones for all sessions together, each run once. They
   suppose that the guesses are right, and that all volunteers share the same effects.
 - **The D-efficiency** compares the design with the best possible one for the same faces, guesses,
-  budget and limits. At 98%, the best would be worth at most about 2% more trials. It's a lower
-  bound, and can be far below the truth when there are hardly more trials than features, even for
-  the best design.
+  budget, limits and session rules. At 98%, the best would be worth at most about 2% more trials.
+  It's a lower bound, and can be far below the truth when there are hardly more trials than features
+  or the session rules are very tight, even for the best design.
 
 ## What's proved and what's tested
 
@@ -121,9 +174,9 @@ lasts.
   within the limits has more.
 
 **Proved of the figures:** the standard errors and the bound are worked out from your faces, guesses
-and limits, and from the same pairs that are saved. They reach the summary unchanged, and a run that
-succeeds prints that summary and nothing else. Their arithmetic, and how the summary writes them,
-are only tested.
+and limits, and from the same pairs that are saved. The bound is also given your session rules and
+number of sessions. They reach the summary unchanged, and a run that succeeds prints that summary
+and nothing else. Their arithmetic, and how the summary writes them, are only tested.
 
 **Proved of the far-off warning:** if any value is judged to be far off, the summary ends with a
 line for each face that has one and for no other, in order. Each line is made from just that face's
@@ -137,6 +190,11 @@ after it was found to be neither input. A run that ends with exit code 1 or 2 ha
 **Checked at run time:** that the design's information matrix can be inverted, and that an estimate
 of the rounding in the figures is within a millionth. Otherwise there's no design.
 
+**Checked on every run:** that each session keeps the session rules. The search isn't proved to keep
+them, so its lists are checked, and if they failed, the run would crash and save nothing. It's
+proved that a file is saved only after that check, and that its rows then keep every rule that you
+gave, by their session numbers and names.
+
 **Only tested:**
 - Reading the files, including that each face gets its own row's limit, and that two names can't
   differ only in case.
@@ -146,14 +204,17 @@ of the rounding in the figures is within a millionth. Otherwise there's no desig
 - That 1000000 trials are allowed, and more are refused.
 - The printed standard errors, against the textbook's formulas applied to the saved lists.
 - That the printed efficiency is never above the true one, against trying every design of small
-  studies, against bounds worked out by hand, and against better designs of larger studies. The
-  argument for the bound is at the top of src/bound.stet.
+  studies, against bounds worked out by hand, and against better designs of larger studies. That
+  includes small studies with session rules. The argument is at the top of src/bound.stet.
+- The refusals for session rules: when a session is too long, the longest that's allowed, and that
+  the guesses aren't blamed for what the rules cause.
 - That a singular matrix is never taken for one that can be inverted.
 - The estimate of rounding, on studies with stray values and large offsets, and whether a refusal
   blames a face, a feature or the guesses.
 - That the search finds a design when there is one, and how good it is. So the proofs don't say
   that a sound study is never refused.
-- That trials are numbered from 1 in each session, that sessions share the pairs evenly, and that
-  each face's sides are balanced.
+- That trials are numbered from 1 in each session, the sessions' lengths, that they share the pairs
+  evenly if there's no session rule, that their order is random, and that each face's sides are
+  balanced.
 - That a crash or a failing disk leaves either the earlier lists or the new ones, whole, and that an
   input is recognized through a link.
