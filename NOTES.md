@@ -1,7 +1,12 @@
 # Notes
 
 ## Open questions about the spec
-None.
+- If the guesses make every face look the same age, as when they're all 0, the tie rule for
+  `--easy-start` would pair the first face with itself. Rule 2 forbids that, and no pair would be
+  obvious, so there's no design. Would you rather get the first two faces?
+- If the oldest or the youngest face has a showing limit below the number of sessions, `--easy-start`
+  would break rule 3, so there's no design. In the example, f03's limit of 4 rules out 5 sessions.
+  Would you rather have the next face take its place?
 
 ## Rules that must always hold
 1. The lists hold exactly as many trials as I budgeted.
@@ -15,6 +20,8 @@ None.
    that show it, and no other face is.
 9. A warning never changes my lists or their figures.
 10. Every session in my saved lists keeps every session rule that I gave. Otherwise I get no lists.
+11. The opening pair that the summary names is trial 1 of every session in my saved lists.
+12. Without `--easy-start`, each seed gives the lists and the summary that it gave before that flag.
 
 ## Other rules
 - A value is far off if it's more than 10 usual distances from its feature's median, among the faces
@@ -41,10 +48,14 @@ None.
   longer than a rule allows with these faces. It names the first such rule, in the order above.
 - If the search finds no design within the session rules, it says that, and names them. The guesses
   or a feature's values are blamed only if there's no design without the rules either.
+- The opening pair is chosen among the faces that may be shown. Their ages are added up exactly, in
+  decimal, so 0.1 + 0.2 ties with 0.3. That holds for numbers of up to 15 digits.
+- A study that's refused without `--easy-start` gets the same refusal with it. Any other refusal
+  names the flag.
 - Sessions differ in length by at most one trial, with the longer ones first. With no session rule,
   they share each pair's repeats evenly. There can't be more sessions than trials.
-- The order in a session is random within the session rules, so without `--gap` a face may come
-  twice in a row.
+- The order in a session is random within the session rules, after any opener. So without `--gap` a
+  face may come twice in a row, and without `--unique-pairs` the opening pair may come again.
 - At every point in the lists, each face has been on the left as often as on the right, give or take
   one. The model has no term for a preference for one side.
 - Two faces' names can't differ only in case or in Unicode composition. Two faces may have the same
