@@ -1,0 +1,45 @@
+// Chooses the pair that opens each session under --easy-start.
+import big { Integer }
+import ./design { Pair }
+import ./study { Catalog }
+
+// The face that the guesses make look oldest, on the left, with the one that they make look
+// youngest. A tie goes to the earlier face. Returns none if all the faces look the same age.
+pub fn easiest_pair(catalog: Catalog, guesses: [F64]) -> Pair? {
+  ages = apparent_ages(catalog, guesses)
+  var oldest: Size = 0, youngest: Size = 0
+  for face, age in ages {
+    if age.compare(ages[oldest]) > 0 { oldest = face }
+    if age.compare(ages[youngest]) < 0 { youngest = face }
+  }
+
+  if oldest == youngest { none } else { Pair { left: oldest, right: youngest } }
+}
+
+// The number digits * 10^exponent.
+type Term { digits: Integer, exponent: Int }
+
+// Each face's sum of guess times value, as a count of one small unit. It's worked out in decimal,
+// as the files give the numbers, since floats would break a tie such as 0.1 + 0.2 with 0.3.
+fn apparent_ages(catalog: Catalog, guesses: [F64]) -> List<Integer> {
+  sums = catalog.faces.map(face => {
+    List.filled_by(guesses.size, feature => product(guesses[feature], face.values[feature]))
+  })
+
+  unit = sums.flat_map(terms => terms.map(term => term.exponent)).min()
+    else panic("there's a face and a feature")
+  sums.map(terms => {
+    var age = Integer.from_int(0)
+    for term in terms {
+      age = age.add(term.digits.mul(Integer.from_int(10).pow(term.exponent - unit)))
+    }
+
+    age
+  })
+}
+
+fn product(a: F64, b: F64) -> Term {
+  (a_digits, a_exponent) = a.decimal_digits() else panic("only finite numbers are read")
+  (b_digits, b_exponent) = b.decimal_digits() else panic("only finite numbers are read")
+  Term { digits: Integer.from_int(a_digits).mul_int(b_digits), exponent: a_exponent + b_exponent }
+}
