@@ -23,8 +23,10 @@ pub spec fn showings(trials: [Pair], face: Int) -> Int {
 pub type Design {
   pub readonly trials: List<Pair>,
   pub readonly limits: List<Size>,
+  pub readonly opener_count: Size = 0,  // This many trials come first, and never change or move.
   shown: List<Int>,
 }
+  claim @opener_count <= @trials.size
   claim @shown.size == @limits.size and @shown.sum() == 2 * @trials.size
   claim every pair in @trials {
     pair.left != pair.right and pair.left < @limits.size and pair.right < @limits.size
@@ -61,6 +63,34 @@ pub fn Design.random(limits: [Size], budget: Size, edit rng: random.Rng) -> Desi
   }
 
   rng.shuffle(edit design.trials)
+  design
+}
+
+// Returns an arbitrary design that begins with the openers, or none if the limits allow none.
+pub fn Design.opened_by(
+  openers: [Pair],
+  limits: [Size],
+  budget: Size,
+  edit rng: random.Rng,
+) -> Design? {
+  require openers.size <= budget
+  require every pair in openers {
+    pair.left != pair.right and pair.left < limits.size and pair.right < limits.size
+  }
+
+  claim if result is some(design) { design.trials.size == budget and design.limits == limits }
+
+  var design = Design { trials: [], limits, shown: List.filled(limits.size, 0) }
+  for pair in openers {
+    if not design.has_room(pair.left) or not design.has_room(pair.right) { return none }
+    design.add(pair)
+  }
+
+  design.opener_count = openers.size
+  spare = List.filled_by(limits.size, face => Size(limits[face] - design.shown[face]))
+  if budget - openers.size > most_trials(spare) { return none }
+  others = Design.random(spare, budget - openers.size, edit rng)
+  for pair in others.trials { design.add(pair) }
   design
 }
 
@@ -134,16 +164,27 @@ pub fn traded(first: Pair, second: Pair, side: Side) -> (Pair, Pair) {
 
 pub fn Design.allows(self, exchange: Exchange) -> Bool {
   match exchange {
-    :replace(at, pair) => pair.left != pair.right
+    :replace(at, pair) => at >= @opener_count
+      and pair.left != pair.right
       and (@trials[at].has(pair.left) or @has_room(pair.left))
       and (@trials[at].has(pair.right) or @has_room(pair.right))
     :trade(at, other, side) => {
       (first, second) = traded(@trials[at], @trials[other], side)
-      at != other and first.left != first.right and second.left != second.right
+      @are_two_free(at, other) and first.left != first.right and second.left != second.right
     }
-    :swap(at, other) => at != other
+    :swap(at, other) => @are_two_free(at, other)
   }
 }
+
+fn Design.are_two_free(self, at: Size, other: Size) -> Bool {
+  at != other and min(at, other) >= @opener_count
+}
+
+// How many trials aren't openers.
+pub fn Design.free_count(self) -> Size { @trials.size - @opener_count }
+
+// The position of one of those, counting round and round.
+pub fn Design.free_trial(self, nth: Size) -> Size { @opener_count + nth % @free_count() }
 
 // Makes the exchange if it's allowed.
 pub fn Design.exchange(edit self, exchange: Exchange) {
@@ -175,9 +216,9 @@ pub fn Design.raise_limits(edit self, limits: [Size]) {
   @limits = limits
 }
 
-// Puts each pair's repeats next to each other.
+// Puts each pair's repeats next to each other, after the openers.
 pub fn Design.sort(edit self) {
   claim @trials.size == old @trials.size and @limits == old @limits
 
-  @trials.sort_by(pair => (pair.unordered().left, pair.unordered().right))
+  @trials[@opener_count..].sort_by(pair => (pair.unordered().left, pair.unordered().right))
 }

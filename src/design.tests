@@ -50,3 +50,40 @@ test "a trade works when every face is at its limit, but can't pair a face with 
   design.exchange(:trade(0, 1, :left))
   expect design.trials[..2] == [Pair { left: 0, right: 2 }, Pair { left: 1, right: 3 }]
 }
+
+test "openers get a design just when the limits have room for them and the rest" (
+  few: [Few; 5],
+  opener_count: Few,
+  others: Few,
+  seed: u8,
+) {
+  limits = few.map(limit => Size(limit))
+  openers = List.filled(opener_count, Pair { left: 1, right: 0 })
+  fits = min(few[0], few[1]) >= opener_count
+    and others <= count_greedily([limits[0] - opener_count, limits[1] - opener_count] + limits[2..])
+
+  var rng = random.new(seed)
+  found = Design.opened_by(openers, limits, opener_count + others, edit rng)
+  expect (found is not none) == fits
+  design = found else return
+  expect design.trials.size == opener_count + others and design.trials[..opener_count] == openers
+  for face, limit in limits { expect design.trials.count(pair => pair.has(face)) <= limit }
+}
+
+test "no exchange or sort changes or moves an opener" {
+  var rng = random.new(1)
+  opener = Pair { left: 5, right: 4 }
+  var design = Design.opened_by([opener], List.filled(6, 9), 4, edit rng) else panic("there's room")
+  other = each(1..4)
+  design.exchange(
+    each(
+      Exchange.replace(0, Pair { left: 0, right: 1 }),
+      Exchange.trade(0, other, :left),
+      Exchange.trade(other, 0, :right),
+      Exchange.swap(0, other),
+      Exchange.swap(other, 0),
+    )
+  )
+  design.sort()
+  expect design.trials[0] == opener
+}

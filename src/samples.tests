@@ -93,8 +93,8 @@ pub fn all_pairs(face_count: Size) -> List<Pair> {
 }
 
 // The highest determinant of any design within the limits, found by trying them all.
-pub fn Sample.best_determinant(self, limits: [Size], budget: Size) -> F64 {
-  @best_completion([], all_pairs(limits.size), limits, budget)
+pub fn Sample.best_determinant(self, limits: [Size], budget: Size, openers: [Pair] = []) -> F64 {
+  @best_completion(openers, all_pairs(limits.size), limits, budget)
 }
 
 fn Sample.best_completion(

@@ -19,14 +19,20 @@ const least_progress = 1e-5
 // Each trial looks for a trade with at least this many others.
 const least_traders = 200
 
-// Returns the best design found, or none if every one leaves some mix of features unmeasured.
-pub fn best_design(model: Model, limits: [Size], budget: Size, seed: Int) -> Design? {
-  proved require budget <= most_trials(limits)
+// Returns the best design found, or none if every one leaves some mix of features unmeasured. It
+// begins with the openers, so there's also none if the limits have no room for them and the rest.
+pub fn best_design(
+  model: Model,
+  limits: [Size],
+  budget: Size,
+  seed: Int,
+  openers: [Pair] = [],
+) -> Design? {
   claim if result is some(best) { best.trials.size == budget and best.limits == limits }
 
   climbs = parallel.filled_by(start_count(limits.size, budget), start => {
     var rng = random.stream(seed, start)
-    climb_from(Design.random(limits, budget, edit rng), model, edit rng)
+    climb_from(try Design.opened_by(openers, limits, budget, edit rng), model, edit rng)
   })
 
   best = try climbs.filter_map(climb => climb).max_by(climb => climb.standing.log_determinant)
@@ -87,10 +93,10 @@ fn improve_each_trial(
 
   // Pairs that one trial couldn't improve on, so its repeats needn't try.
   var settled = Set<Pair>()
-  for at in 0..design.trials.size {
+  for at in design.opener_count..design.trials.size {
     pair = design.trials[at].unordered()
     if settled.has(pair) { continue }
-    first_trader = rng.below(design.trials.size)
+    first_trader = rng.below(design.free_count())
     if best_exchange(design, standing.view, model, at, shortlist, first_trader) is some(exchange)
         and standing.after(model, changes(design, exchange)) is some(next)
         and next.log_determinant > standing.log_determinant {
@@ -142,8 +148,8 @@ fn best_exchange(
     best.consider(design, view, model, :replace(at, pair), model.worth(view, pair) - current_worth)
   }
 
-  for step in 0..min(design.trials.size, max(least_traders, model.face_count)) {
-    other = (first_trader + step) % design.trials.size
+  for step in 0..min(design.free_count(), max(least_traders, model.face_count)) {
+    other = design.free_trial(first_trader + step)
     lost = current_worth + model.worth(view, design.trials[other])
     for side in Side.all {
       (first, second) = traded(current, design.trials[other], side)

@@ -20,6 +20,18 @@ test "finds the best of all designs in small studies" {
   expect (found / sample.best_determinant(sizes, budget)).is_near(1.0, 1e-6)
 }
 
+test "finds the best of all designs that begin with the openers, in small studies" {
+  (seed, opener_count) = (each(0..12), each(1, 2))
+  limits =
+    each([5, 5, 5, 5, 5, 5], [2, 2, 2, 2, 1, 1], [3, 2, 2, 1, 2, 2]).map(limit => Size(limit))
+  sample = Sample.random(6, 1 + seed % 3, seed)
+  openers = List.filled(opener_count, Pair { left: 1, right: 0 })
+  design = best_design(sample.model(), limits, 5, 1, openers) else panic("a design exists")
+  expect design.trials[..opener_count] == openers
+  best = sample.best_determinant(limits, 5, openers)
+  expect (sample.determinant(design.trials) / best).is_near(1.0, 1e-6)
+}
+
 test "the determinant's ratio matches working it out again" (seed: u16, side: Side) {
   sample = Sample.random(12, 3, seed)
   model = sample.model()

@@ -6,7 +6,7 @@ import ./design { Design, Pair, showings }
 pub data Trial { session: Size, pair: Pair }  // Sessions count from 0.
 
 // Returns the trials in running order, one session after another. A design that's in a timetable's
-// order keeps its sessions and their order.
+// order keeps its sessions and their order. Openers are dealt first, and stay first.
 pub fn arrange(
   design: Design,
   session_count: Size,
@@ -26,7 +26,7 @@ pub fn arrange(
   var dealt = copy design
   if not is_timetabled { dealt.sort() }
   var trials = deal(dealt.trials, session_count)
-  if not is_timetabled { rng.shuffle(edit trials) }
+  if not is_timetabled { rng.shuffle(edit trials[design.opener_count..]) }
   trials.sort_by(trial => trial.session)
   for at, is_flipped in balancing_flips(trials, edit rng) {
     // A flip changes neither who is shown nor who meets whom.

@@ -45,3 +45,26 @@ test "a pair's repeats aren't left together" {
   repeats = List.filled_by(99, at => trials[at].pair.unordered() == trials[at + 1].pair.unordered())
   expect repeats.count(is_repeat => is_repeat) < 20  // It would be 90 without the shuffle.
 }
+
+test "each session begins with its opener, and the sessions still share every pair evenly" (
+  others: Budget,
+  count: Sessions,
+  seed: u8,
+) {
+  var rng = random.new(seed)
+  opener = Pair { left: 0, right: 3 }
+  design = Design.opened_by(
+    List.filled(count, opener),
+    [40, 30, 9, 16, 9],
+    count + others,
+    edit rng,
+  ) else panic("there's room")
+  sessions = arrange(design, count, edit rng)
+    .chunks_by(trial => trial.session)
+    .map(trials => trials.map(trial => trial.pair.unordered()))
+
+  expect sessions.size == count and sessions.all(pairs => pairs[0] == opener)
+  for pair in all_pairs(5) {
+    expect is_even_split(sessions.map(pairs => pairs.count(each => each == pair)))
+  }
+}
