@@ -160,16 +160,19 @@ pub fn fair_sessions(face_count: Size, length: Size, rules: SessionRules) -> Lis
 }
 
 // The highest determinant of any lists that keep the limits and the session rules, found by trying
-// them all. It's 0 if there are none.
+// them all. It's 0 if there are none. If there's an opener, each session has to begin with it.
 pub fn Sample.best_fair_determinant(
   self,
   limits: [Size],
   lengths: [Size],
   rules: SessionRules,
+  opener: Pair? = none,
 ) -> F64 {
   var studies: List<List<Pair>> = [[]]
   for length in lengths {
-    sessions = without_reorderings(fair_sessions(limits.size, length, rules))
+    var fair = fair_sessions(limits.size, length, rules)
+    if opener is some(pair) { fair.retain(pairs => pairs[0] == pair.unordered()) }
+    sessions = without_reorderings(fair)
     studies = without_reorderings(studies.flat_map(start => sessions.map(pairs => start + pairs)))
     studies.retain(pairs => pairs.all(pair => {
       [pair.left, pair.right].all(face => pairs.count(each => each.has(face)) <= limits[face])

@@ -2,7 +2,7 @@
 // The result depends only on the arguments, and not on the clock or the number of cores.
 import parallel
 import random
-import ./design { Design, Exchange, Pair, Side, most_trials, traded }
+import ./design { Design, Exchange, Pair, Side, traded }
 import ./matrix { Symmetric }
 import ./model { Model, View }
 import ./session_rules { SessionRules }

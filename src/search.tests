@@ -1,4 +1,4 @@
-import ./samples { Sample, is_fair_session }
+import ./samples { Sample, SmallRules, is_fair_session }
 
 fn trials_for(sample: Sample, limits: [Size], budget: Size) -> List<Pair> {
   (best_design(sample.model(), limits, budget, 1) else panic("a design exists")).trials
@@ -61,18 +61,21 @@ test "finds nothing if the limits leave a feature unmeasured" {
   expect best_design(square.model(), [2, 2, 0, 0], 2, 1) is none
 }
 
-// Also checks that the design keeps the rules.
+// Also checks that the design keeps the rules, and that each session begins with any opener.
 fn trials_within(
   sample: Sample,
   limits: [Size],
   budget: Size,
   rules: SessionRules,
   session_count: Size,
+  opener: Pair? = none,
 ) -> List<Pair>? {
-  design = try best_within_rules(sample.model(), limits, budget, rules, session_count, 1)
+  openers = if opener is some(pair) { List.filled(session_count, pair) } else { List<Pair>() }
+  design = try best_within_rules(sample.model(), limits, budget, rules, session_count, 1, openers)
   var sessions = List.filled(session_count, List<Pair>())
   for at, pair in design.trials { sessions[at % session_count].push(pair) }
   expect sessions.all(pairs => is_fair_session(pairs, rules))
+  if opener is some(pair) { expect sessions.all(pairs => pairs[0] == pair) }
   design.trials
 }
 
@@ -87,7 +90,8 @@ test "finds a design for the longest sessions that each rule allows, with every 
     (SessionRules { unique_pairs: true, max_per_session: 4, gap: 2 }, 20),
   )
   limits = List.filled(10, Size(each(3 * length / 5, 3 * length)))
-  expect trials_within(Sample.random(10, 2, 1), limits, 3 * length, rules, 3) is not none
+  opener: Pair? = each(none, some(Pair { left: 7, right: 2 }))
+  expect trials_within(Sample.random(10, 2, 1), limits, 3 * length, rules, 3, opener) is not none
 }
 
 test "finds a design in which every volunteer sees each of many faces once, with none to spare" {
@@ -130,4 +134,24 @@ test "finds the best design where the rules leave little room to climb" {
   limits = List.filled(4, Size(3))
   found = sample.determinant(trials_within(sample, limits, 3, rules, 2) else panic("one exists"))
   expect (found / sample.best_fair_determinant(limits, [2, 1], rules)).is_near(1.0, 1e-6)
+}
+
+type Limit = Int where 1 <= it <= 4
+
+test "with an opener and any rules, it finds a design just when there's one, and a good one" (
+  few: [Limit; 5],
+  small: SmallRules,
+  seed: u16,
+) {
+  set_time_limit(120s)
+  (limits, rules) = (few.map(limit => Size(limit)), small.rules())
+  choices: List<List<Size>> = [[2], [3], [4], [1, 1], [2, 1], [2, 2], [3, 2], [2, 1, 1]]
+  (lengths, opener) = (choices[seed % 8], Pair { left: 3, right: 1 })
+  sample = Sample.random(5, 1 + seed / 8 % 2, seed)
+  best = sample.best_fair_determinant(limits, lengths, rules, opener)
+  found = trials_within(sample, limits, lengths.sum(), rules, lengths.size, opener)
+  expect (found is not none) == (best > 1e-12)
+  if found is some(trials) {
+    expect (sample.determinant(trials) / best).is_near(1.0, 1e-6)
+  }
 }

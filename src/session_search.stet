@@ -26,7 +26,8 @@ const most_visits = 300_000
 // How many times a pass tries to move each trial within its session.
 const stirs = 4
 
-// Returns the best design found that keeps the rules, with its trials in a timetable's order.
+// Returns the best design found that keeps the rules, with its trials in a timetable's order. It
+// begins with the openers, of which there may be one for each session.
 pub fn best_within_rules(
   model: Model,
   limits: [Size],
@@ -34,14 +35,14 @@ pub fn best_within_rules(
   rules: SessionRules,
   session_count: Size,
   seed: Int,
+  openers: [Pair] = [],
 ) -> Design? {
   claim if result is some(best) { best.trials.size == budget and best.limits == limits }
 
   tight = rules.tighten(limits, budget, session_count)
-  if budget > most_trials(tight) { return none }
   climbs = parallel.filled_by(start_count(limits.size, budget), start => {
     var rng = random.stream(seed, start)
-    var design = Design.random(tight, budget, edit rng)
+    var design = try Design.opened_by(openers, tight, budget, edit rng)
 
     // Without the rules, most starts climb to one design. A few go without, for variety.
     is_wild = start % 4 == 3
@@ -93,7 +94,7 @@ fn climb_within(
 ) -> Standing? {
   claim has_same_bounds(timetable.design, old timetable.design)
 
-  trial_count = timetable.design.trials.size
+  free_count = timetable.design.free_count()
   var previous = -F64.infinity(), idle_passes = 0, visits = 0
   loop {
     var standing = try Standing.of(model, model.information(timetable.design.trials, ridge))
@@ -101,14 +102,14 @@ fn climb_within(
     idle_passes = if progress < idle_progress { idle_passes + 1 } else { 0 }
     if idle_passes == most_idle_passes or visits >= most_visits { return standing }
     previous = standing.log_determinant
-    visits += trial_count
+    visits += free_count
 
-    for at in 0..trial_count {
+    for at in timetable.design.opener_count..timetable.design.trials.size {
       stir(edit timetable, at, edit rng)
-      first_trader = rng.below(trial_count)
+      first_trader = rng.below(free_count)
       traders = List.filled_by(
-        min(trial_count, least_traders),
-        step => Size((first_trader + step) % trial_count),
+        min(free_count, least_traders),
+        step => timetable.design.free_trial(first_trader + step),
       )
       found = best_fit(
         edit timetable,

@@ -16,7 +16,8 @@ pub type Timetable {
     @design.trials.size == old @design.trials.size and @design.limits == old @design.limits
   }
 
-// Shares each pair's repeats evenly among the sessions, in a random order. No trial is placed yet.
+// Shares each pair's repeats evenly among the sessions, in a random order after any openers. No
+// trial is placed yet.
 pub fn Timetable.deal(
   take design: Design,
   rules: SessionRules,
@@ -27,8 +28,9 @@ pub fn Timetable.deal(
   claim result.design.limits == (old design).limits
 
   design.sort()
-  for at in 0..design.trials.size {
-    design.exchange(:swap(at, at - session_count * rng.below(at / session_count + 1)))
+  for at in design.opener_count..design.trials.size {
+    earlier_count = (at - design.opener_count) / session_count
+    design.exchange(:swap(at, at - session_count * rng.below(earlier_count + 1)))
   }
 
   is_placed = List.filled(design.trials.size, false)
