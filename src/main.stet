@@ -25,6 +25,7 @@ data Options {
   unique_pairs: Bool,  // show no pair twice in a session
   max_per_session: PerSession?,  // how often a face may be shown in one session
   gap: Gap = 0,  // how many other trials have to come between two that show the same face
+  easy_start: Bool,  // open each session with the faces that look oldest and youngest
   seed: Int = 1,  // another seed gives other lists
 } where sessions <= trials, "there are more sessions than trials"
 
@@ -85,6 +86,7 @@ spec fn is_request_given(options: Options, request: Request) -> Bool {
     and request.rules.unique_pairs == options.unique_pairs
     and request.rules.max_per_session == options.max_per_session
     and request.rules.gap == options.gap
+    and request.easy_start == options.easy_start
 }
 
 fn read_input(file: cli.File, out: cli.File) -> List<u8> {
@@ -137,6 +139,7 @@ fn run(options: Options) {
       max_per_session: options.max_per_session,
       gap: options.gap,
     },
+    easy_start: options.easy_start,
   }
 
   chosen = plan.make_plan(catalog, guesses, request) catch refusal {

@@ -851,3 +851,201 @@ test "within the rules, each session has its own order, and the seed decides it"
     expect runs[0][..12] != runs[0][12..24] or runs[0][..12] != runs[0][24..]
   })
 }
+
+const four_faces = "face,wrinkles\na,0\nb,1\nc,3\nd,8\n"
+
+test "an easy start is named in the summary, and its figures show what it costs" with scenarios {
+  (faces, guess, options, counts, pair, efficiency, error) = each(
+    (
+      four_faces,
+      "  1",
+      "--trials 4 --sessions 2",
+      [4, 2, 2, 4, 4, 2],
+      `"d" and "a"`,
+      "52.5",
+      " 1.064",
+    ),
+    (
+      four_faces,
+      "0.5",
+      "--trials 3 --sessions 3",
+      [3, 3, 1, 2, 4, 3],
+      `"d" and "a"`,
+      "64.4",
+      " 0.543",
+    ),
+    (
+      four_faces,
+      "  1",
+      "--trials 3 --unique-pairs",
+      [3, 1, 3, 4, 4, 2],
+      `"d" and "a"`,
+      "82.8",
+      " 1.086",
+    ),
+    (
+      "face,wrinkles\na,4\nb,12\nc,0\nd,6\ne,12\nf,0\n",
+      "  1",
+      "--trials 5 --sessions 2",
+      [5, 2, 2, 4, 6, 3],
+      `"b" and "c"`,
+      "60.0",
+      "0.8903",
+    ),
+  )
+  expect_summary(
+    faces,
+    "feature,guess\nwrinkles,{guess}\n",
+    "{options} --easy-start",
+    """
+      Trials                   {counts[0]}
+      Sessions                 {counts[1]}
+      Opening pair             {pair}
+      Different pairs          {counts[2]}
+      Faces used               {counts[3]} of {counts[4]}
+      Most showings of a face  {counts[5]}
+      D-efficiency             at least {efficiency}%
+
+      Feature   Guess  Standard error
+      wrinkles    {guess}          {error}
+
+      """,
+  )
+}
+
+test "without an easy start, the summary names no pair" with scenarios {
+  expect_summary(
+    four_faces,
+    "feature,guess\nwrinkles,1\n",
+    "--trials 4 --sessions 2",
+    """
+      Trials                   4
+      Sessions                 2
+      Different pairs          1
+      Faces used               2 of 4
+      Most showings of a face  4
+      D-efficiency             at least 99.9%
+
+      Feature   Guess  Standard error
+      wrinkles      1          0.7715
+
+      """,
+  )
+}
+
+test "with a negative guess, the face with the lowest value looks oldest" with scenarios {
+  expect_summary(
+    "face,smoothness\na,2\nb,9\nc,0\nd,5\n",
+    "feature,guess\nsmoothness,-0.5\n",
+    "--trials 7 --sessions 3 --easy-start",
+    """
+      Trials                   7
+      Sessions                 3
+      Opening pair             "c" and "b"
+      Different pairs          2
+      Faces used               3 of 4
+      Most showings of a face  7
+      D-efficiency             at least 78.6%
+
+      Feature     Guess  Standard error
+      smoothness   -0.5          0.3219
+
+      """,
+  )
+}
+
+test "the openers measure one mix of the features, and other trials have to measure the rest"
+    with scenarios {
+  (faces, guesses) = (
+    "face,wrinkles,gray_hair\na,5,0\nb,4,4\nc,0,5\nd,1,1\n",
+    "feature,guess\nwrinkles,0.25\ngray_hair,0.2\n",
+  )
+  expect_summary(
+    faces,
+    guesses,
+    "--trials 4 --sessions 2 --easy-start",
+    """
+      Trials                   4
+      Sessions                 2
+      Opening pair             "b" and "d"
+      Different pairs          2
+      Faces used               4 of 4
+      Most showings of a face  2
+      D-efficiency             at least 99.9%
+
+      Feature    Guess  Standard error
+      wrinkles    0.25          0.3245
+      gray_hair    0.2          0.3245
+
+      """,
+  )
+  with_tool(() => {
+    write_file("faces", faces)
+    write_file("guesses", guesses)
+    expect design("--trials 2 --sessions 2 --easy-start") == refused(
+      "--easy-start gives 2 of the 2 trials to one pair, so measuring 2 features takes at least 3 "
+        + "trials."
+    )
+    expect read_file("lists") == "earlier lists"
+    expect design("--trials 3 --sessions 2 --easy-start").exit_code == 0
+  })
+}
+
+test "if an easy start is why there's no design, it's named, and the earlier lists stay"
+    with scenarios {
+  none_within_limits = "with --easy-start, the search found no design within the showing limits "
+    + "that measures every feature. Try another --seed, higher limits or fewer sessions."
+  (faces, guess, options, reason) = each(
+    (
+      "a,0,\nb,1,\nc,3,",
+      0,
+      "--trials 4",
+      "--easy-start needs an oldest face and a youngest, but the guesses make every face look the "
+        + "same age.",
+    ),
+    (
+      "a,0,2\nb,1,\nc,3,",
+      1,
+      "--trials 4 --sessions 3",
+      "--easy-start shows \"a\" in each of the 3 sessions, but its showing limit is 2.",
+    ),
+    // The opener leaves b with no partner.
+    ("a,0,1\nb,1,\nc,3,1", 1, "--trials 2", none_within_limits),
+    // Every trial is an opener, and its answer is certain.
+    ("a,0,\nb,1,\nc,999,", 1, "--trials 2 --sessions 2", none_within_limits),
+    // After a and d, a gap of 1 leaves only b and c, and then a and d again.
+    (
+      "a,0,1\nb,1,\nc,3,\nd,8,",
+      1,
+      "--trials 3 --gap 1",
+      "with --easy-start, the search found no design that keeps the session rules (--gap) and "
+        + "measures every feature. Try another --seed, or looser rules or limits.",
+    ),
+  )
+  with_tool(() => {
+    write_file("faces", "face,wrinkles,max_showings\n{faces}\n")
+    write_file("guesses", "feature,guess\nwrinkles,{guess}\n")
+    expect design("{options} --easy-start") == refused(reason)
+    expect read_file("lists") == "earlier lists"
+    expect design(options).exit_code == 0
+  })
+}
+
+// An easy start would be refused for a reason of its own in each of these.
+test "a study that's refused without an easy start gets the same refusal with one" with scenarios {
+  (faces, guess, options) = each(
+    ("a,0,0\nb,1,2\nc,2,4", 0, "--trials 4"),
+    ("a,0,0\nb,1,0\nc,0,2\nd,1,2", 0, "--trials 1"),
+    ("a,0,0\nb,1,0\nc,0,2\nd,1,2", 0, "--trials 7 --max-showings 3"),
+    ("a,0,0\nb,1,0\nc,0,2\nd,1,2", 0, "--trials 7 --unique-pairs"),
+    ("a,0,0\nb,1,0\nc,0,2\nd,1,2", 0, "--trials 3 --gap 1 --unique-pairs"),
+    ("a,0,0\nb,1,0\nc,0,2\nd,1,2", 9000, "--trials 2 --sessions 2"),
+    ("a,0,0\nb,1,0\nc,0,2\nd,1e17,2", 1, "--trials 2 --sessions 2"),
+  )
+  with_tool(() => {
+    write_file("faces", "face,しわ,gray\n{faces}\n")
+    write_file("guesses", "feature,guess\nしわ,{guess}\ngray,0\n")
+    without = design(options)
+    expect without.exit_code == 1 and design("{options} --easy-start") == without
+  })
+}

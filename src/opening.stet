@@ -1,7 +1,15 @@
-// Chooses the pair that opens each session under --easy-start.
+// Chooses the pair that opens each session under --easy-start, and checks that it does.
 import big { Integer }
 import ./design { Pair }
+import ./sessions { Trial }
 import ./study { Catalog }
+
+// Why a study that has a design has none with an easy start.
+pub type Obstacle =
+  | all_look_alike
+  | over_limit(face: Size, limit: Size)
+  | too_few_others
+  | search_failed
 
 // The face that the guesses make look oldest, on the left, with the one that they make look
 // youngest. A tie goes to the earlier face. Returns none if all the faces look the same age.
@@ -42,4 +50,16 @@ fn product(a: F64, b: F64) -> Term {
   (a_digits, a_exponent) = a.decimal_digits() else panic("only finite numbers are read")
   (b_digits, b_exponent) = b.decimal_digits() else panic("only finite numbers are read")
   Term { digits: Integer.from_int(a_digits).mul_int(b_digits), exponent: a_exponent + b_exponent }
+}
+
+// Checks finished lists, in running order. It shares nothing with the search that made them.
+pub fn opens_each_session(pair: Pair, trials: [Trial], session_count: Size) -> Bool {
+  var opened = 0
+  for at, trial in trials {
+    if at > 0 and trials[at - 1].session == trial.session { continue }
+    if trial.session != opened or trial.pair.unordered() != pair.unordered() { return false }
+    opened += 1
+  }
+
+  opened == session_count
 }

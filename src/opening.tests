@@ -38,3 +38,16 @@ test "a face that may not be shown isn't chosen" {
   pair = easiest_pair(catalog, [1.0]) else panic("two faces differ")
   expect (catalog.faces[pair.left].name, catalog.faces[pair.right].name) == ("f2", "f1")
 }
+
+test "the check of the lists wants the pair first in every session, on either side" {
+  (easy, other) = (Pair { left: 2, right: 0 }, Pair { left: 2, right: 1 })
+  (rows, is_kept) = each(
+    ([(0, easy), (0, other), (1, easy.flipped())], true),
+    ([(0, other), (0, easy), (1, easy)], false),
+    ([(0, easy), (1, other), (1, easy)], false),
+    ([(0, easy), (0, easy), (0, other)], false),
+    ([(0, easy), (2, easy), (2, other)], false),
+  )
+  trials = rows.map(((session, pair)) => Trial { session, pair })
+  expect opens_each_session(easy, trials, 2) == is_kept
+}

@@ -2,9 +2,10 @@
 import random
 import ./axes { Axes, Inseparable, Tangle }
 import ./bound
-import ./design { Design, most_trials, no_design_is_longer }
+import ./design { Design, Pair, most_trials, no_design_is_longer }
 import ./matrix { Cholesky }
 import ./model { Model }
+import ./opening { Obstacle }
 import ./search
 import ./session_rules { Overrun, SessionRules }
 import ./sessions { Trial, times_shown }
@@ -19,6 +20,7 @@ pub data Request {
   default_limit: Count?,
   seed: Int,
   rules: SessionRules = SessionRules {},
+  easy_start: Bool = false,
 }
 
 pub fn Request.longest_session(self) -> Size { @budget.ceil_div(@session_count) }
@@ -28,6 +30,7 @@ pub data Plan {
   standard_errors: List<F64>,
   efficiency_bound: F64,
   near_tangles: List<Tangle>,
+  opener: Pair? = none,  // Its left face is the older one.
 }
 
 pub type Refusal =
@@ -38,6 +41,7 @@ pub type Refusal =
   | search_failed
   | guesses_too_large
   | lost_to_rounding(feature: Text)
+  | no_easy_start(Obstacle)
 
 // The bound on the efficiency allows for ten times this, and the errors are printed to four digits.
 const most_rounding_error = 1e-6
@@ -106,39 +110,70 @@ pub fn make_plan(catalog: Catalog, guesses: [F64], request: Request) -> Plan {
 
   model = Model.of(catalog, face_axes, guesses)
     else fail explain_failure(catalog, face_axes, guesses, limits, request)
-  design = find_design(model, limits, request)
+  var design = find_design(model, limits, request)
     else fail explain_failure(catalog, face_axes, guesses, limits, request)
-  information = factored(model, design)
-  rounding_errors = model.rounding_errors(catalog, guesses, information, request.budget)
-  if badly_rounded(catalog, rounding_errors) is not none {
+  if not has_sound_figures(design, model, catalog, guesses) {
     fail explain_failure(catalog, face_axes, guesses, limits, request)
+  }
+
+  // There's a design without an easy start, so that's to blame for any refusal from here on.
+  var opener: Pair? = none
+  if request.easy_start {
+    pair = choose_opener(catalog, guesses, limits, request)
+    design = find_design(model, limits, request, List.filled(request.session_count, pair))
+      else fail Refusal.no_easy_start(:search_failed)
+    if not has_sound_figures(design, model, catalog, guesses) {
+      fail Refusal.no_easy_start(:search_failed)
+    }
+
+    opener = pair
   }
 
   var rng = random.new(request.seed)
   is_timetabled = not request.rules.is_empty()
   trials = sessions.arrange(design, request.session_count, edit rng, is_timetabled)
   if not request.rules.are_kept_by(trials) { panic("the search keeps the session rules") }
+  if opener is some(pair) and not opening.opens_each_session(pair, trials, request.session_count) {
+    panic("the search leaves the openers in place")
+  }
 
   Plan {
     trials,
-    standard_errors: model.standard_errors(information),
+    standard_errors: model.standard_errors(factored(model, design)),
     efficiency_bound: bound.efficiency_bound(model, design, request.rules, request.session_count),
     near_tangles: axes.near_tangles(catalog),
+    opener,
   }
 }
 
-fn find_design(model: Model, limits: [Size], request: Request) -> Design? {
-  proved require request.budget <= most_trials(limits)
+// Fails if it's plain without a search that no design can open each session with the easiest pair.
+fn choose_opener(catalog: Catalog, guesses: [F64], limits: [Size], request: Request) -> Pair {
+  pair = opening.easiest_pair(catalog, guesses) else fail Refusal.no_easy_start(:all_look_alike)
+  for face in [pair.left, pair.right] {
+    if limits[face] < request.session_count {
+      fail Refusal.no_easy_start(:over_limit(face, limits[face]))
+    }
+  }
+
+  // The openers measure only one mix of the features, however many of them there are.
+  if request.budget - request.session_count < catalog.features.size - 1 {
+    fail Refusal.no_easy_start(:too_few_others)
+  }
+
+  pair
+}
+
+fn find_design(model: Model, limits: [Size], request: Request, openers: [Pair] = []) -> Design? {
   claim if result is some(design) {
     design.trials.size == request.budget and design.limits == limits
   }
 
   (budget, rules, session_count) = (request.budget, request.rules, request.session_count)
   if rules.is_empty() {
-    return search.best_design(model, limits, budget, request.seed)
+    return search.best_design(model, limits, budget, request.seed, openers)
   }
 
-  search.best_within_rules(model, limits, budget, rules, session_count, request.seed)
+  search.best_within_rules(model, limits, budget, rules, session_count, request.seed, openers)
 }
 
 spec fn is_model_of(model: Model, catalog: Catalog, guesses: [F64]) -> Bool {
@@ -150,6 +185,11 @@ spec fn is_model_of(model: Model, catalog: Catalog, guesses: [F64]) -> Bool {
       and identical(effects, guesses)
       and identical(made, model)
   }
+}
+
+fn has_sound_figures(design: Design, model: Model, catalog: Catalog, guesses: [F64]) -> Bool {
+  errors = model.rounding_errors(catalog, guesses, factored(model, design), design.trials.size)
+  badly_rounded(catalog, errors) is none
 }
 
 // The feature whose rounding does most harm, if rounding could spoil the figures.
@@ -169,13 +209,11 @@ fn explain_failure(
   limits: [Size],
   request: Request,
 ) -> Refusal {
-  proved require request.budget <= most_trials(limits)
-
   if not request.rules.is_empty()
       and Model.of(catalog, face_axes, guesses) is some(guessed)
-      and search.best_design(guessed, limits, request.budget, request.seed) is some(free) {
-    free_errors = guessed.rounding_errors(catalog, guesses, factored(guessed, free), request.budget)
-    if badly_rounded(catalog, free_errors) is none { return :search_failed }
+      and search.best_design(guessed, limits, request.budget, request.seed) is some(free)
+      and has_sound_figures(free, guessed, catalog, guesses) {
+    return :search_failed
   }
 
   for at, feature in catalog.features {

@@ -4,9 +4,10 @@ import printf
 import unicode
 import ./axes { Tangle }
 import ./far_off { FarFace }
+import ./opening { Obstacle }
 import ./plan { Plan, Refusal, Request }
 import ./rules
-import ./session_rules { Rule }
+import ./session_rules { Rule, SessionRules }
 import ./sessions { Trial, times_shown }
 import ./study { Catalog }
 
@@ -124,17 +125,22 @@ fn overview(catalog: Catalog, request: Request, plan: Plan) -> Text {
   shown = trials_by_face(plan.trials, catalog.faces.size)
   most_shown = shown.max() else panic("there's at least one face")
   pair_count = Set.of(plan.trials.map(trial => trial.pair.unordered())).size
-  unicode.format_table(
-    [
-      ["Trials", "{plan.trials.size}"],
-      ["Sessions", "{request.session_count}"],
-      ["Different pairs", "{pair_count}"],
-      ["Faces used", "{shown.count(times => times > 0)} of {catalog.faces.size}"],
-      ["Most showings of a face", "{most_shown}"],
-      ["D-efficiency", "at least {percent_rounded_down(plan.efficiency_bound)}"],
-    ],
-    [],
-  )
+  var rows: List<List<Text>> = [
+    ["Trials", "{plan.trials.size}"],
+    ["Sessions", "{request.session_count}"],
+  ]
+  if plan.opener is some(pair) {
+    (older, younger) = (catalog.faces[pair.left], catalog.faces[pair.right])
+    rows.push(["Opening pair", in_words([older.name, younger.name])])
+  }
+
+  rows.append([
+    ["Different pairs", "{pair_count}"],
+    ["Faces used", "{shown.count(times => times > 0)} of {catalog.faces.size}"],
+    ["Most showings of a face", "{most_shown}"],
+    ["D-efficiency", "at least {percent_rounded_down(plan.efficiency_bound)}"],
+  ])
+  unicode.format_table(rows, [])
 }
 
 fn percent_rounded_down(fraction: F64) -> Text {
@@ -170,11 +176,9 @@ pub fn explanation(refusal: Refusal, catalog: Catalog, request: Request) -> Text
     :session_too_long(overrun) => "the longest session has "
       + "{request.longest_session().with_noun("trial", "trials")}, but with these "
       + "{catalog.faces.size} faces {overrun.rule.option} allows at most {overrun.longest}."
-    :search_failed if not request.rules.is_empty() => {
-      options = Rule.all.filter(rule => request.rules.has(rule)).map(rule => copy rule.option)
-      "the search found no design that keeps the session rules ({options.join(", ")}) and "
+    :search_failed if not request.rules.is_empty() =>
+      "the search found no design that keeps {rules_in_words(request.rules)} and "
         + "measures every feature. Try another --seed, looser rules or limits, or more sessions."
-    }
     :search_failed => "the search found no pairs within the showing limits that measure every "
       + "feature. Try another --seed, or raise the limits or the budget."
     :guesses_too_large => "the guesses make the answers so certain that some effect can't be "
@@ -182,7 +186,30 @@ pub fn explanation(refusal: Refusal, catalog: Catalog, request: Request) -> Text
     :lost_to_rounding(feature) => "rounding would spoil the results, since {in_words([feature])} "
       + "has values far larger than the differences that matter. Check it for a stray value, or "
       + "subtract a constant from it."
+    :no_easy_start(obstacle) => explain_obstacle(obstacle, catalog, request)
   }
+}
+
+fn explain_obstacle(obstacle: Obstacle, catalog: Catalog, request: Request) -> Text {
+  match obstacle {
+    :all_look_alike => "--easy-start needs an oldest face and a youngest, but the guesses make "
+      + "every face look the same age."
+    :over_limit(face, limit) => "--easy-start shows {in_words([catalog.faces[face].name])} in each "
+      + "of the {request.session_count} sessions, but its showing limit is {limit}."
+    :too_few_others => "--easy-start gives {request.session_count} of the {request.budget} trials "
+      + "to one pair, so measuring {catalog.features.size} features takes at least "
+      + "{request.session_count + catalog.features.size - 1} trials."
+    :search_failed if not request.rules.is_empty() =>
+      "with --easy-start, the search found no design that keeps {rules_in_words(request.rules)} "
+        + "and measures every feature. Try another --seed, or looser rules or limits."
+    :search_failed => "with --easy-start, the search found no design within the showing limits "
+      + "that measures every feature. Try another --seed, higher limits or fewer sessions."
+  }
+}
+
+fn rules_in_words(given: SessionRules) -> Text {
+  options = Rule.all.filter(rule => given.has(rule)).map(rule => copy rule.option)
+  "the session rules ({options.join(", ")})"
 }
 
 fn describe(tangle: Tangle) -> Text {
