@@ -77,15 +77,25 @@ test "the saved lists keep to each face's own limit, and to the default" with sc
 }
 
 // What a researcher gets from a run, read back from the saved file and the printed text.
-type Outcome { pairs: List<Pair>, efficiency: F64, errors: List<F64>, lines: List<Text> }
+type Outcome {
+  pairs: List<Pair>,
+  efficiency: F64,
+  errors: List<F64>,
+  opening: Text?,
+  lines: List<Text>,  // All but that one.
+}
 
 fn outcome_of(sample: Sample, limits: [Size], options: Str) -> Outcome {
   write_file("faces", faces_file(sample.rows, limits))
   write_file("guesses", sample.guesses_file())
   result = design(options)
   expect result.exit_code == 0
-  lines = result.stdout.lines()
+  (opening, lines) = (
+    result.stdout.lines().first_where(line => line.starts_with("Opening pair")),
+    result.stdout.lines().filter(line => not line.starts_with("Opening pair")),
+  )
   Outcome {
+    opening: opening.map(line => line.words().list().join(" ")),
     pairs: saved_rows()[1..].map(row => Pair { left: face_at(row[2]), right: face_at(row[3]) }),
     efficiency: last_number(lines[5].trim_suffix("%")) / 100.0,
     errors: lines[8..8 + sample.guesses.size].map(line => last_number(line)),
@@ -648,14 +658,18 @@ test "the saved lists keep the session rules, and all that they kept before" (
     expect_true_to_lists(outcome, sample, limits, 11)
     expect saved_sessions().map(pairs => pairs.size) == [4, 4, 3]
     expect saved_sessions().all(pairs => is_fair_session(pairs, rules))
-
-    var leads = [0; 12]
-    for pair in outcome.pairs {
-      leads[pair.left] += 1
-      leads[pair.right] -= 1
-      expect leads.all(lead => lead.abs() <= 1)
-    }
+    expect_balanced_sides(outcome.pairs, 12)
+    expect outcome.opening is none
   })
+}
+
+fn expect_balanced_sides(pairs: [Pair], face_count: Size) {
+  var leads = List.filled(face_count, 0)
+  for pair in pairs {
+    leads[pair.left] += 1
+    leads[pair.right] -= 1
+    expect leads.all(lead => lead.abs() <= 1)
+  }
 }
 
 test "a gap of 0 is no rule" with scenarios {
@@ -1047,5 +1061,80 @@ test "a study that's refused without an easy start gets the same refusal with on
     write_file("guesses", "feature,guess\nしわ,{guess}\ngray,0\n")
     without = design(options)
     expect without.exit_code == 1 and design("{options} --easy-start") == without
+  })
+}
+
+fn oldest_and_youngest(sample: Sample) -> Pair {
+  ages = sample.rows.map(row => List.filled_by(row.size, at => row[at] * sample.guesses[at]).sum())
+  order = List.filled_by(ages.size, face => Size(face)).sorted_by(face => ages[face])
+  Pair { left: order[order.size - 1], right: order[0] }
+}
+
+type Roomy = Int where 3 <= it <= 5
+
+test "the pair that's named opens every saved session, and the lists keep all that they kept before" (
+  small: SmallRules,
+  few: [Roomy; 12],
+  seed: u16,
+) with scenarios {
+  set_time_limit(120s)
+  (rules, limits) = (small.rules(), few.map(limit => Size(limit)))
+  sample = Sample.random(12, 2, seed)
+  easy = oldest_and_youngest(sample)
+  with_tool(() => {
+    options = "--trials 11 --sessions 3 --seed {seed} --easy-start {options_for(rules)}"
+    outcome = outcome_of(sample, limits, options)
+    expect outcome.opening == "Opening pair \"f{easy.left}\" and \"f{easy.right}\""
+    expect saved_sessions().all(pairs => pairs[0] == easy or pairs[0] == easy.flipped())
+
+    expect_true_to_lists(outcome, sample, limits, 11)
+    expect saved_sessions().map(pairs => pairs.size) == [4, 4, 3]
+    expect saved_sessions().all(pairs => is_fair_session(pairs, rules))
+    expect_balanced_sides(outcome.pairs, 12)
+  })
+}
+
+test "an easy start's efficiency is measured against the best design without one" (
+  few: [Limit; 5],
+  budget: Budget,
+  seed: u16,
+) with scenarios {
+  limits = few.map(limit => Size(limit))
+  sample = Sample.random(5, 1 + seed % 2, seed)
+  with_tool(() => {
+    outcome =
+      outcome_of(sample, limits, "--trials {budget} --sessions 2 --seed {seed} --easy-start")
+    ratio = sample.determinant(outcome.pairs) / sample.best_determinant(limits, budget)
+    expect outcome.efficiency <= ratio.pow(1.0 / F64(sample.guesses.size))
+  })
+}
+
+test "the example opens with f05 and f03, on either side, at 97% or better" with scenarios {
+  set_time_limit(120s)
+  with_example(() => {
+    lines = design("--trials 120 --sessions 4 --easy-start").stdout.lines()
+    expect lines[2] == `Opening pair             "f05" and "f03"`
+    expect last_number(lines[6].trim_suffix("%")) >= 97.0
+    expect saved_rows().filter(row => row[1] == "1").map(row => row[2..].join(" ")).sorted()
+      == ["f03 f05", "f03 f05", "f05 f03", "f05 f03"]
+  })
+}
+
+// These are what the program saved before it had --easy-start.
+test "without an easy start, a seed's lists are as they were" with scenarios {
+  (options, pairs) = each(
+    ("--seed 1", "f15-f09 f08-f21 f23-f08 f10-f11 f11-f10 f21-f08 f09-f15 f11-f10"),
+    (
+      "--seed 2 --max-showings 1",
+      "f08-f23 f10-f12 f16-f06 f03-f24 f20-f21 f15-f07 f04-f14 f11-f09",
+    ),
+    (
+      "--seed 3 --unique-pairs --max-per-session 2 --gap 1",
+      "f08-f23 f15-f09 f10-f11 f21-f08 f09-f15 f11-f10 f08-f21 f10-f15",
+    ),
+  )
+  with_example(() => {
+    expect design("--trials 8 --sessions 2 {options}").exit_code == 0
+    expect saved_rows()[1..].map(row => row[2..].join("-")).join(" ") == pairs
   })
 }

@@ -15,12 +15,14 @@ awk 'BEGIN {
 awk 'BEGIN { print "feature,guess"; for (j = 1; j <= 5; j++) print "x" j "," (j - 2) / 4 }' \
   > guesses.csv
 
-# check TRIALS SESSIONS MAX_SHOWINGS MAX_PER_SESSION GAP, always with --unique-pairs
+# check TRIALS SESSIONS MAX_SHOWINGS MAX_PER_SESSION GAP [--easy-start], always with --unique-pairs
 check() {
   "$PROGRAM" faces.csv guesses.csv --out lists.csv --trials "$1" --sessions "$2" \
-    --max-showings "$3" --unique-pairs --max-per-session "$4" --gap "$5" > summary
+    --max-showings "$3" --unique-pairs --max-per-session "$4" --gap "$5" $6 > summary
   grep -q 'D-efficiency *at least 9[5-9]' summary || { cat summary; exit 1; }
-  awk -F, -v budget="$1" -v count="$2" -v limit="$3" -v most="$4" -v gap="$5" '
+  opener=$(sed -n 's/^Opening pair *"\(.*\)" and "\(.*\)"$/\1,\2/p' summary)
+  test "${opener:+--easy-start}" = "$6"
+  awk -F, -v budget="$1" -v count="$2" -v limit="$3" -v most="$4" -v gap="$5" -v opener="$opener" '
     function fail(why) { print "line " NR ": " why; exit 1 }
     function show(face) {
       if (++shown[face] > limit) fail(face " is over its limit")
@@ -31,6 +33,7 @@ check() {
     NR > 1 {
       if ($2 != ++lengths[$1] || $2 > budget / count) fail("the trial has the wrong number")
       if ($3 == $4 || met[$1, $3, $4]++ || met[$1, $4, $3]++) fail("the pair is not new")
+      if (opener && $2 == 1 && $3 "," $4 != opener && $4 "," $3 != opener) fail("it is no opener")
       show($3)
       show($4)
     }
@@ -41,9 +44,11 @@ check() {
 started=$(date +%s)
 check 3000 50 3000 2 5
 test $(($(date +%s) - started)) -lt 60
+check 3000 50 3000 2 5 --easy-start
 
 # Each of 200 volunteers sees every face once, and there's no showing to spare.
 check 30000 200 200 1 0
+check 3000 20 20 1 0 --easy-start
 
 # One volunteer sees every pair that there is.
 check 44850 1 44850 299 0
