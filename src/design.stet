@@ -90,7 +90,15 @@ pub fn Design.opened_by(
   spare = List.filled_by(limits.size, face => Size(limits[face] - design.shown[face]))
   if budget - openers.size > most_trials(spare) { return none }
   others = Design.random(spare, budget - openers.size, edit rng)
-  for pair in others.trials { design.add(pair) }
+  for at, pair in others.trials {
+    invariant design.limits == limits and design.trials.size == openers.size + at
+    invariant every face in 0..limits.size {
+      design.shown[face] + showings(others.trials[at..], face) <= limits[face]
+    }
+
+    design.add(pair)
+  }
+
   design
 }
 
@@ -218,7 +226,8 @@ pub fn Design.raise_limits(edit self, limits: [Size]) {
 
 // Puts each pair's repeats next to each other, after the openers.
 pub fn Design.sort(edit self) {
-  claim @trials.size == old @trials.size and @limits == old @limits
+  claim @limits == old @limits
+  claim @trials.size == old @trials.size and is_permutation(@trials, old @trials)
 
   @trials[@opener_count..].sort_by(pair => (pair.unordered().left, pair.unordered().right))
 }

@@ -54,6 +54,12 @@ pub fn best_within_rules(
     fit_to_rules(Timetable.deal(design, rules, session_count, edit rng), model, is_wild, edit rng)
   })
 
+  prove every climb in climbs {
+    if climb is some(done) {
+      done.design.trials.size == budget and done.design.limits == limits
+    }
+  }
+
   best = try climbs.filter_map(climb => climb).max_by(climb => climb.standing.log_determinant)
   best.design
 }

@@ -26,7 +26,7 @@ pub fn arrange(
   var dealt = copy design
   if not is_timetabled { dealt.sort() }
   var trials = deal(dealt.trials, session_count)
-  if not is_timetabled { rng.shuffle(edit trials[design.opener_count..]) }
+  if not is_timetabled { shuffle_from(edit trials, design.opener_count, edit rng) }
   trials.sort_by(trial => trial.session)
   for at, is_flipped in balancing_flips(trials, edit rng) {
     // A flip changes neither who is shown nor who meets whom.
@@ -60,6 +60,7 @@ pub spec fn is_either_way(a: Pair, b: Pair) -> Bool {
 // Deals the pairs like cards.
 fn deal(pairs: [Pair], session_count: Size) -> List<Trial> {
   require session_count >= 1
+  claim result.size == pairs.size
   claim every face: Int { times_shown(result, face) == showings(pairs, face) }
   claim has_same_pairs(result, pairs)
 
@@ -72,6 +73,12 @@ fn deal(pairs: [Pair], session_count: Size) -> List<Trial> {
   }
 
   trials
+}
+
+fn shuffle_from(edit trials: List<Trial>, first: Size, edit rng: random.Rng) {
+  claim trials.size == old trials.size and is_permutation(trials, old trials)
+
+  rng.shuffle(edit trials[first..])
 }
 
 // Another trial that shows one of the same faces, and whether it has that face on the same side.
