@@ -48,6 +48,9 @@ claim before io.save(_, file, _) {
         and rules.lists_trials(file, catalog, made.trials)
         and rules.keeps_rules(file, catalog, options.trials, options.max_showings)
         and rules.keeps_session_rules(file, catalog, request.rules)
+        and if options.easy_start {
+          made.opener is some(pair) and rules.opens_with(file, catalog, pair, options.sessions)
+        }
     }
   }
 }
@@ -152,6 +155,7 @@ fn run(options: Options) {
   lists = report.session_lists(catalog, chosen.trials, has_mark)
   proof rules.rules_carry_over(lists, catalog, chosen.trials, options.max_showings)
   proof rules.session_rules_carry_over(lists, catalog, chosen.trials, request.rules)
+  proof rules.opener_carries_over(lists, catalog, chosen.trials, chosen.opener, options.sessions)
   {
     io.save(options.out.path(), lists)
     io.with_stdout(add => add(report.summary(catalog, guesses, request, chosen)))

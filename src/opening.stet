@@ -1,7 +1,7 @@
 // Chooses the pair that opens each session under --easy-start, and checks that it does.
 import big { Integer }
 import ./design { Pair }
-import ./sessions { Trial }
+import ./sessions { Trial, is_either_way, starts_session }
 import ./study { Catalog }
 
 // Why a study that has a design has none with an easy start.
@@ -52,10 +52,32 @@ fn product(a: F64, b: F64) -> Term {
   Term { digits: Integer.from_int(a_digits).mul_int(b_digits), exponent: a_exponent + b_exponent }
 }
 
+// Rule 11 of NOTES.md, of trials in running order.
+pub spec fn is_opener(pair: Pair, trials: [Trial], session_count: Int) -> Bool {
+  (every at, trial in trials {
+    if starts_session(trials, at) { is_either_way(trial.pair, pair) }
+  })
+    and every session in 0..session_count {
+      any at, trial in trials { trial.session == session and starts_session(trials, at) }
+    }
+}
+
 // Checks finished lists, in running order. It shares nothing with the search that made them.
 pub fn opens_each_session(pair: Pair, trials: [Trial], session_count: Size) -> Bool {
+  claim if result { is_opener(pair, trials, session_count) }
+
   var opened = 0
   for at, trial in trials {
+    invariant every done in 0..at {
+      if starts_session(trials, done) { is_either_way(trials[done].pair, pair) }
+    }
+
+    invariant every session in 0..opened {
+      any done in 0..at {
+        trials[done].session == session and starts_session(trials, done)
+      }
+    }
+
     if at > 0 and trials[at - 1].session == trial.session { continue }
     if trial.session != opened or trial.pair.unordered() != pair.unordered() { return false }
     opened += 1

@@ -66,10 +66,20 @@ pub fn make_plan(catalog: Catalog, guesses: [F64], request: Request) -> Plan {
   }
 
   claim if succeeds { request.rules.hold_for(result.trials) }
+  claim if succeeds {
+    match result.opener {
+      some(pair) =>
+        request.easy_start and opening.is_opener(pair, result.trials, request.session_count)
+      none => not request.easy_start
+    }
+  }
 
   // There's a plan only if the features can be told apart. If they can't, the refusal names them.
   claim if succeeds { axes.find_axes(catalog) returned _ }
   claim every axes.find_axes(_) failed found { fails Refusal.inseparable(found.tangles) }
+
+  // The flag is blamed only if it was given.
+  claim if fails Refusal.no_easy_start(_) { request.easy_start }
 
   // A budget is called too large only if no design has that many trials.
   claim if fails Refusal.too_many_trials(most) {

@@ -28,6 +28,10 @@ pub fn session_lists(catalog: Catalog, trials: [Trial], has_mark: Bool) -> Text 
     invariant table.size == at + 1 and table[0] == header
     invariant every row in table { row.size == 4 }
     invariant every done in 0..at { rules.is_row_for(table[done + 1], catalog, trials[done]) }
+    invariant if at > 0 { number >= 1 }
+    invariant every done in 0..at {
+      rules.is_trial_1(table[done + 1]) == sessions.starts_session(trials, done)
+    }
 
     number = if at > 0 and trials[at - 1].session == trial.session { number + 1 } else { 1 }
     (left, right) = (catalog.faces[trial.pair.left], catalog.faces[trial.pair.right])

@@ -1,11 +1,13 @@
 // What the saved file has to hold, as a program that reads CSV would see it. Only claims use this.
 import csv
 import system
+import ./design { Pair }
+import ./opening { is_opener }
 import ./plan { Count }
 import ./session_rules {
   SessionRules, are_faces_apart, are_pairs_unique, is_no_face_over, times_in_session,
 }
-import ./sessions { Trial, times_shown }
+import ./sessions { Trial, starts_session, times_shown }
 import ./study { Catalog }
 
 spec fn rows_of(file: [u8]) -> List<List<List<u8>>> {
@@ -77,13 +79,35 @@ spec fn keeps_gap(rows: [List<List<u8>>], gap: Int) -> Bool {
   }
 }
 
+// Rule 11 of NOTES.md, likewise. Each session has a trial 1, and every trial 1 shows the two names.
+pub spec fn opens_with(file: [u8], catalog: Catalog, pair: Pair, session_count: Int) -> Bool {
+  rows = rows_of(file)
+  rows.size >= 1
+    and pair.left < catalog.faces.size
+    and pair.right < catalog.faces.size
+    and (every row in rows[1..] {
+      (one, other) = (catalog.faces[pair.left].name, catalog.faces[pair.right].name)
+      if is_trial_1(row) {
+        (row.get(2) == one and row.get(3) == other) or (row.get(2) == other and row.get(3) == one)
+      }
+    })
+    and every session in 0..session_count {
+      any row in rows[1..] {
+        row.get(0) == signed_decimal(session + 1) and is_trial_1(row)
+      }
+    }
+}
+
+pub spec fn is_trial_1(row: [List<u8>]) -> Bool { row.get(1) == signed_decimal(1) }
+
 // The file is valid CSV, with a header and then a row for each of these trials, in order.
 pub spec fn lists_trials(file: [u8], catalog: Catalog, trials: [Trial]) -> Bool {
   rows = rows_of(file)
   csv.is_table(csv.without_bom(file, true), ',', system.no_limit)
     and rows.size == 1 + trials.size
     and rows[0] == ["session", "trial", "left", "right"]
-    and every at, trial in trials { is_row_for(rows[at + 1], catalog, trial) }
+    and (every at, trial in trials { is_row_for(rows[at + 1], catalog, trial) })
+    and every at in 0..trials.size { is_trial_1(rows[at + 1]) == starts_session(trials, at) }
 }
 
 pub spec fn is_row_for(row: [List<u8>], catalog: Catalog, trial: Trial) -> Bool {
@@ -189,4 +213,17 @@ proof fn names_count_in_session(
   if trials.size > 0 {
     names_count_in_session(rows[..rows.size - 1], catalog, trials[..trials.size - 1], session, face)
   }
+}
+
+// And for the opening pair.
+pub proof fn opener_carries_over(
+  file: [u8],
+  catalog: Catalog,
+  trials: [Trial],
+  opener: Pair?,
+  session_count: Count,
+) {
+  require lists_trials(file, catalog, trials)
+  require if opener is some(pair) { is_opener(pair, trials, session_count) }
+  claim if opener is some(pair) { opens_with(file, catalog, pair, session_count) }
 }

@@ -57,6 +57,10 @@ pub spec fn is_either_way(a: Pair, b: Pair) -> Bool {
   a == b or (a.left == b.right and a.right == b.left)
 }
 
+pub spec fn starts_session(trials: [Trial], at: Int) -> Bool {
+  0 <= at < trials.size and (at == 0 or trials[at - 1].session != trials[at].session)
+}
+
 // Deals the pairs like cards.
 fn deal(pairs: [Pair], session_count: Size) -> List<Trial> {
   require session_count >= 1
