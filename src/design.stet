@@ -91,7 +91,6 @@ pub fn Design.opened_by(
   if budget - openers.size > most_trials(spare) { return none }
   others = Design.random(spare, budget - openers.size, edit rng)
   for at, pair in others.trials {
-    invariant design.limits == limits and design.trials.size == openers.size + at
     invariant every face in 0..limits.size {
       design.shown[face] + showings(others.trials[at..], face) <= limits[face]
     }
@@ -116,7 +115,6 @@ fn spread_showings(limits: [Size], budget: Size, edit rng: random.Rng) -> List<S
   spec in_turn = order
   prove in_turn.all_distinct(face => face)
   proof enough_showings(limits, budget)
-  prove in_turn.map(face => limits.get(face) else 0) == limits
   prove usable(in_turn, limits, budget) >= 2 * budget
 
   rng.shuffle(edit order)

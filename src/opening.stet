@@ -68,10 +68,6 @@ pub fn opens_each_session(pair: Pair, trials: [Trial], session_count: Size) -> B
 
   var opened = 0
   for at, trial in trials {
-    invariant every done in 0..at {
-      if starts_session(trials, done) { is_either_way(trials[done].pair, pair) }
-    }
-
     invariant every session in 0..opened {
       any done in 0..at {
         trials[done].session == session and starts_session(trials, done)

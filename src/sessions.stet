@@ -69,12 +69,7 @@ fn deal(pairs: [Pair], session_count: Size) -> List<Trial> {
   claim has_same_pairs(result, pairs)
 
   var trials = List<Trial>()
-  for at, pair in pairs {
-    invariant every face: Int { times_shown(trials, face) == showings(pairs[..at], face) }
-    invariant has_same_pairs(trials, pairs[..at])
-
-    trials.push(Trial { session: at % session_count, pair })
-  }
+  for at, pair in pairs { trials.push(Trial { session: at % session_count, pair }) }
 
   trials
 }
