@@ -79,6 +79,8 @@ pub fn Design.opened_by(
   }
 
   claim if result is some(design) { design.trials.size == budget and design.limits == limits }
+  claim if openers.is_empty() and budget <= most_trials(limits) { result is not none }
+  claim never panics
 
   var design = Design { trials: [], limits, shown: List.filled(limits.size, 0) }
   for pair in openers {
