@@ -92,6 +92,46 @@ under such rules may also be further from the best than usual.
 With 300 faces and 3,000 trials in 50 sessions, all three rules take a few seconds. With 1000000
 trials they take minutes.
 
+## An easy start
+
+With `--easy-start`, trial 1 of every session shows the face that your guesses make look oldest with
+the one that they make look youngest. So volunteers get the idea, and you can spot one who has the
+keys the wrong way round. It works with all the other options.
+
+    tmp/main example/faces.csv example/guesses.csv --trials 120 --sessions 4 \
+      --max-showings 12 --easy-start --out tmp/lists.csv
+
+names the pair, with the older face first:
+
+    Trials                   120
+    Sessions                 4
+    Opening pair             "f05" and "f03"
+    Different pairs          20
+    Faces used               23 of 24
+    Most showings of a face  12
+    D-efficiency             at least 98.6%
+
+    Feature    Guess  Standard error
+    wrinkles     2.5          0.4695
+    gray_hair    1.5          0.4484
+    jaw_mm      0.03         0.01206
+
+How old a face looks is the sum, over the features, of the guess times the face's value. A tie goes
+to the face that comes first in the faces file, and faces with a limit of 0 are left out.
+
+The openers are ordinary trials. They're part of `--trials`, they count toward the showing limits
+and the session rules, and **the older face may be on either side.** The efficiency is measured
+against the same best design as without the flag, so it shows what the easy start costs.
+
+A study that's refused without the flag gets the same refusal with it. To tell, it searches without
+the flag first, so a run takes about twice as long. There's also no design, and the message names
+`--easy-start`, if:
+
+- the guesses make every face look the same age, as when they're all 0;
+- one of the two faces has a limit below the number of sessions, as f03 has with 5 sessions;
+- too few other trials are left to measure every feature; or
+- the search finds no other trials that keep the limits and the rules and measure every feature.
+
 ## The input
 
 Both files are CSV in UTF-8 (in Excel, "CSV UTF-8"). Names may be in Japanese.
@@ -145,9 +185,9 @@ information matrix, and the search exchanges pairs to raise that matrix's determ
 - **The standard errors** are the large-sample ones for all sessions together, each run once. They
   suppose that the guesses are right, and that all volunteers share the same effects.
 - **The D-efficiency** compares the design with the best possible one for the same faces, guesses,
-  budget, limits and session rules. At 98%, the best would be worth at most about 2% more trials.
-  It's a lower bound, and can be far below the truth when there are hardly more trials than features
-  or the session rules are very tight, even for the best design.
+  budget, limits and session rules, with no easy start. At 98%, the best would be worth at most
+  about 2% more trials. It's a lower bound, and can be far below the truth when there are hardly
+  more trials than features or the session rules are very tight, even for the best design.
 
 ## What's proved and what's tested
 
@@ -163,8 +203,8 @@ atomic save.
 - No name is in more rows than its face's own limit, or `--max-showings` if it has none.
 
 The random design that the search starts from is proved to keep to the budget and the limits too,
-with no face paired with itself. It's found for every budget that the limits can fill, if memory
-lasts.
+with no face paired with itself. Without an easy start, it's found for every budget that the limits
+can fill, if memory lasts.
 
 **Proved of the refusals:**
 - Lists are saved only if the test of the features found that each one adds something to those
@@ -172,6 +212,7 @@ lasts.
   The test's arithmetic, and the message that's printed, are only tested.
 - If the limits are said to allow at most so many trials, your budget is higher, and no design
   within the limits has more.
+- `--easy-start` is blamed only if you gave it.
 
 **Proved of the figures:** the standard errors and the bound are worked out from your faces, guesses
 and limits, and from the same pairs that are saved. The bound is also given your session rules and
@@ -195,6 +236,10 @@ them, so its lists are checked, and if they failed, the run would crash and save
 proved that a file is saved only after that check, and that its rows then keep every rule that you
 gave, by their session numbers and names.
 
+The opening pair is checked in the same way. With `--easy-start`, it's proved that every session in
+the saved file has a row numbered 1, and that each such row shows the two faces that the summary is
+given as the opening pair. Choosing them, and how the summary writes their names, are only tested.
+
 **Only tested:**
 - Reading the files, including that each face gets its own row's limit, and that two names can't
   differ only in case.
@@ -208,13 +253,16 @@ gave, by their session numbers and names.
   includes small studies with session rules. The argument is at the top of src/bound.stet.
 - The refusals for session rules: when a session is too long, the longest that's allowed, and that
   the guesses aren't blamed for what the rules cause.
+- That an easy start takes the oldest and the youngest face, with ties, and that its efficiency is
+  measured against the best design without it. Also its refusals, and that the others come first.
+- That a seed's lists without `--easy-start` are as they were before there was such a flag.
 - That a singular matrix is never taken for one that can be inverted.
 - The estimate of rounding, on studies with stray values and large offsets, and whether a refusal
   blames a face, a feature or the guesses.
 - That the search finds a design when there is one, and how good it is. So the proofs don't say
   that a sound study is never refused.
-- That trials are numbered from 1 in each session, the sessions' lengths, that they share the pairs
-  evenly if there's no session rule, that their order is random, and that each face's sides are
-  balanced.
+- That trials are numbered in order in each session, the sessions' lengths, that they share the
+  pairs evenly if there's no session rule, that their order is random after any opener, and that
+  each face's sides are balanced.
 - That a crash or a failing disk leaves either the earlier lists or the new ones, whole, and that an
   input is recognized through a link.
