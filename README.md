@@ -193,23 +193,25 @@ information matrix, and the search exchanges pairs to raise that matrix's determ
 
 The proofs start from the faces, limits and guesses as they were read from your two files, and from
 the options as they were parsed. They take Stet's libraries as given, such as its CSV writer and its
-atomic save.
+atomic save. The wording of the summary, the warnings and the refusals is only tested, and so is how
+they write names and numbers.
 
 **Proved of the saved file,** as a CSV reader would see it:
-- It has a header and exactly `--trials` rows. They give the sessions and the faces of the plan that
-  was made, in order.
+- It has a header and exactly `--trials` rows. They give the sessions and the faces of the design
+  that was made, in order.
 - Every name in it is one of your faces, no two faces have the same name, and no row has the same
   name on both sides.
 - No name is in more rows than its face's own limit, or `--max-showings` if it has none.
 
-The random design that the search starts from is proved to keep to the budget and the limits too,
-with no face paired with itself. Without an easy start, it's found for every budget that the limits
-can fill, if memory lasts.
+**Proved of the search:** it starts from a random design that keeps to the budget and the limits,
+with no face paired with itself. With no session rule and no easy start, there's such a start for
+every budget that the limits can fill, if memory lasts. **It isn't proved that you get a design
+whenever one exists,** and under tight session rules you may not.
 
 **Proved of the refusals:**
-- Lists are saved only if the test of the features found that each one adds something to those
-  before it. When that test fails, the refusal holds at least one group of your features' names.
-  The test's arithmetic, and the message that's printed, are only tested.
+- Lists are saved only if the features were judged to be ones that your faces can tell apart.
+  Otherwise the refusal names at least one group of your features. The judging, and that it's the
+  right group, are only tested.
 - If the limits are said to allow at most so many trials, your budget is higher, and no design
   within the limits has more.
 - `--easy-start` is blamed only if you gave it.
@@ -217,13 +219,13 @@ can fill, if memory lasts.
 **Proved of the figures:** the standard errors and the bound are worked out from your faces, guesses
 and limits, and from the same pairs that are saved. The bound is also given your session rules and
 number of sessions. They reach the summary unchanged, and a run that succeeds prints that summary
-and nothing else. Their arithmetic, and how the summary writes them, are only tested.
+and nothing else. Their arithmetic is only tested.
 
 **Proved of the far-off warning:** if any value is judged to be far off, the summary ends with a
 line for each face that has one and for no other, in order. Each line is made from just that face's
 far-off features, and from the number of saved trials that show it. The lists and the figures are
-those of the plan, which is finished before the warning is worked out. Judging whether a value is
-far off, the wording of a line, and that there's no such warning otherwise, are only tested.
+finished before the warning is worked out, so it can't change them. Judging whether a value is far
+off, and that there's no such warning otherwise, are only tested.
 
 **Proved of your files:** only `--out` is written, at most once and by an atomic save, and only
 after it was found to be neither input. A run that ends with exit code 1 or 2 has written no file.
@@ -234,18 +236,19 @@ of the rounding in the figures is within a millionth. Otherwise there's no desig
 **Checked on every run:** that each session keeps the session rules. The search isn't proved to keep
 them, so its lists are checked, and if they failed, the run would crash and save nothing. It's
 proved that a file is saved only after that check, and that its rows then keep every rule that you
-gave, by their session numbers and names.
+gave, within each session number. That there are as many sessions as you asked for is only tested.
 
 The opening pair is checked in the same way. With `--easy-start`, it's proved that every session in
-the saved file has a row numbered 1, and that each such row shows the two faces that the summary is
-given as the opening pair. Choosing them, and how the summary writes their names, are only tested.
+the saved file begins with the two faces that were chosen as the opening pair, and that the summary
+is given the same two. That they're the oldest and the youngest is only tested.
 
 **Only tested:**
 - Reading the files, including that each face gets its own row's limit, and that two names can't
   differ only in case.
 - Which features are named as inseparable, against exact arithmetic, and on both sides of the
   tolerances for a refusal and for a warning.
-- Which values are far off, against exact arithmetic and on both sides of 10 usual distances.
+- Which values are far off, against exact arithmetic and on both sides of 10 usual distances. With
+  decimals, a value at exactly 10 may be flagged by mistake (see REVIEWS.md).
 - That 1000000 trials are allowed, and more are refused.
 - The printed standard errors, against the textbook's formulas applied to the saved lists.
 - That the printed efficiency is never above the true one, against trying every design of small
@@ -259,8 +262,7 @@ given as the opening pair. Choosing them, and how the summary writes their names
 - That a singular matrix is never taken for one that can be inverted.
 - The estimate of rounding, on studies with stray values and large offsets, and whether a refusal
   blames a face, a feature or the guesses.
-- That the search finds a design when there is one, and how good it is. So the proofs don't say
-  that a sound study is never refused.
+- Whether the search finds a design when there is one, and how good it is.
 - That trials are numbered in order in each session, the sessions' lengths, that they share the
   pairs evenly if there's no session rule, that their order is random after any opener, and that
   each face's sides are balanced.
