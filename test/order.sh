@@ -1,0 +1,40 @@
+#!/bin/sh
+# Runs the built program, $PROGRAM, on many sessions with a gap, and compares their two halves.
+set -e
+
+cp "$(dirname "$0")"/../example/*.csv .
+cut -d, -f1-4 faces.csv > unlimited.csv
+
+# design FACES OPTIONS...
+design() {
+  echo "$*"
+  "$PROGRAM" "$@" guesses.csv --out lists.csv > summary
+}
+
+# Of 100 sessions of 40 trials, a pair that's in them all is in 30 to 70 first halves.
+expect_even_pairs() {
+  grep -q 'D-efficiency *at least 9[7-9]' summary || { cat summary; exit 1; }
+  opener=$(sed -n 's/^Opening pair *"\(.*\)" and "\(.*\)"$/\1 \2/p' summary)
+  awk -F, -v opener="$opener" '
+    NR > 1 && $3 " " $4 != opener && $4 " " $3 != opener {
+      pair = $3 < $4 ? $3 " " $4 : $4 " " $3
+      sessions[pair]++
+      early[pair] += $2 <= 20
+    }
+    END {
+      for (pair in sessions) {
+        if (sessions[pair] < 100) continue
+        checked++
+        if (early[pair] < 30 || early[pair] > 70) { print pair ": " early[pair]; exit 1 }
+      }
+      if (!checked) { print "no pair is in every session"; exit 1 }
+    }' lists.csv
+}
+
+for gap in 3 5; do
+  design faces.csv --trials 4000 --sessions 100 --unique-pairs --gap $gap
+  expect_even_pairs
+done
+
+design unlimited.csv --trials 4000 --sessions 100 --unique-pairs --gap 3 --easy-start
+expect_even_pairs
