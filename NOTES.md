@@ -21,7 +21,8 @@
 9. A warning never changes my lists or their figures.
 10. Every session in my saved lists keeps every session rule that I gave. Otherwise I get no lists.
 11. The opening pair that the summary names is trial 1 of every session in my saved lists.
-12. Without `--easy-start`, each seed gives the lists and the summary that it gave before that flag.
+12. With no session rule, each seed gives the lists that it has always given.
+13. With no easy start, a pair is as likely to come in a session's second half as in its first.
 
 ## Other rules
 - A value is far off if it's more than 10 usual distances from its feature's median, among the faces

@@ -71,8 +71,11 @@ prints
     jaw_mm      0.03         0.01157
 
 The efficiency compares the design with the best that also keeps your rules, so look at the standard
-errors to see what the rules cost. The order is still random within the rules, but the sessions may
-no longer share a pair's repeats evenly.
+errors to see what the rules cost. The sessions may no longer share a pair's repeats evenly.
+
+The order is still random within the rules, and a pair is as likely to come in a session's second
+half as in its first. **Use `--unique-pairs` with a gap,** since a gap alone can make a session a
+cycle of a few pairs, which a volunteer can predict.
 
 With F faces that may be shown, a session can't be longer than:
 
@@ -258,7 +261,8 @@ is given the same two. That they're the oldest and the youngest is only tested.
   the guesses aren't blamed for what the rules cause.
 - That an easy start takes the oldest and the youngest face, with ties, and that its efficiency is
   measured against the best design without it. Also its refusals, and that the others come first.
-- That a seed's lists without `--easy-start` are as they were before there was such a flag.
+- That with no session rule, a seed's lists are as they've always been.
+- That no pair or face leans toward either half of the sessions, beyond what an opener forces.
 - That a singular matrix is never taken for one that can be inverted.
 - The estimate of rounding, on studies with stray values and large offsets, and whether a refusal
   blames a face, a feature or the guesses.

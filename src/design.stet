@@ -9,6 +9,8 @@ pub data Pair { left: Size, right: Size }
 
 pub fn Pair.has(self, face: Int) -> Bool { @left == face or @right == face }
 
+pub fn Pair.shares_face(self, other: Pair) -> Bool { @has(other.left) or @has(other.right) }
+
 pub fn Pair.flipped(self) -> Pair { Pair { left: @right, right: @left } }
 
 // The same for both ways of showing the two faces.

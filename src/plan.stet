@@ -140,8 +140,7 @@ pub fn make_plan(catalog: Catalog, guesses: [F64], request: Request) -> Plan {
   }
 
   var rng = random.new(request.seed)
-  is_timetabled = not request.rules.is_empty()
-  trials = sessions.arrange(design, request.session_count, edit rng, is_timetabled)
+  trials = sessions.arrange(design, request.session_count, edit rng, request.rules)
   if not request.rules.are_kept_by(trials) { panic("the search keeps the session rules") }
   if opener is some(pair) and not opening.opens_each_session(pair, trials, request.session_count) {
     panic("the search leaves the openers in place")

@@ -2,16 +2,18 @@
 // None of that changes the information matrix.
 import random
 import ./design { Design, Pair, showings }
+import ./order
+import ./session_rules { SessionRules }
 
 pub data Trial { session: Size, pair: Pair }  // Sessions count from 0.
 
-// Returns the trials in running order, one session after another. A design that's in a timetable's
-// order keeps its sessions and their order. Openers are dealt first, and stay first.
+// Returns the trials in running order, one session after another. If there are rules, the design is
+// in a timetable's order, and keeps its sessions. Openers are dealt first, and stay first.
 pub fn arrange(
   design: Design,
   session_count: Size,
   edit rng: random.Rng,
-  is_timetabled: Bool = false,
+  rules: SessionRules = SessionRules {},
 ) -> List<Trial> {
   require session_count >= 1
   claim result.size == design.trials.size
@@ -24,10 +26,14 @@ pub fn arrange(
 
   // With each pair's repeats together, the sessions share them evenly.
   var dealt = copy design
-  if not is_timetabled { dealt.sort() }
+  if rules.is_empty() { dealt.sort() }
   var trials = deal(dealt.trials, session_count)
-  if not is_timetabled { shuffle_from(edit trials, design.opener_count, edit rng) }
+  if rules.is_empty() { shuffle_from(edit trials, design.opener_count, edit rng) }
   trials.sort_by(trial => trial.session)
+  if not rules.is_empty() {
+    order.shuffle_sessions(edit trials, design.opener_count > 0, rules.gap, edit rng)
+  }
+
   for at, is_flipped in balancing_flips(trials, edit rng) {
     // A flip changes neither who is shown nor who meets whom.
     invariant every face: Int { times_shown(trials, face) == showings(design.trials, face) }
