@@ -126,6 +126,10 @@ The openers are ordinary trials. They're part of `--trials`, they count toward t
 and the session rules, and **the older face may be on either side.** The efficiency is measured
 against the same best design as without the flag, so it shows what the easy start costs.
 
+With `--gap`, the two opening faces can't come again at once, so they lean toward a session's second
+half, and the others slightly toward its first. If the gap is nearly half the number of faces, other
+pairs may lean strongly too.
+
 A study that's refused without the flag gets the same refusal with it. To tell, it searches without
 the flag first, so a run takes about twice as long. There's also no design, and the message names
 `--easy-start`, if:

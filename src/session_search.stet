@@ -39,29 +39,57 @@ pub fn best_within_rules(
 ) -> Design? {
   claim if result is some(best) { best.trials.size == budget and best.limits == limits }
 
-  tight = rules.tighten(limits, budget, session_count)
-  climbs = parallel.filled_by(start_count(limits.size, budget), start => {
-    var rng = random.stream(seed, start)
-    var design = try Design.opened_by(openers, tight, budget, edit rng)
+  climbs = climbs_within_rules(model, limits, budget, rules, session_count, seed, openers)
+  best = try climbs.max_by(climb => climb.standing.log_determinant)
+  best.design
+}
 
-    // Without the rules, most starts climb to one design. A few go without, for variety.
-    is_wild = start % 4 == 3
-    if not is_wild { design = (try climb_from(design, model, edit rng)).design }
-
-    // The rules take over from here. The tight limits would let trials that aren't placed yet keep
-    // a face from the one that needs it.
-    design.raise_limits(limits)
-    fit_to_rules(Timetable.deal(design, rules, session_count, edit rng), model, is_wild, edit rng)
-  })
-
-  prove every climb in climbs {
-    if climb is some(done) {
-      done.design.trials.size == budget and done.design.limits == limits
-    }
+// The climbs that kept the rules, from several starts.
+//
+// The best pairs gather at the end of a session that's worked on first. An opener's gap can keep
+// the shuffle from turning a session round, so then half are worked on from each end. If the gap is
+// too tight for that, they're all built up from their openers.
+fn climbs_within_rules(
+  model: Model,
+  limits: [Size],
+  budget: Size,
+  rules: SessionRules,
+  session_count: Size,
+  seed: Int,
+  openers: [Pair],
+) -> List<Climb> {
+  claim every climb in result {
+    climb.design.trials.size == budget and climb.design.limits == limits
   }
 
-  best = try climbs.filter_map(climb => climb).max_by(climb => climb.standing.log_determinant)
-  best.design
+  tight = rules.tighten(limits, budget, session_count)
+  var is_two_way = rules.has(:gap) and not openers.is_empty()
+  loop {
+    climbs = parallel.filled_by(start_count(limits.size, budget), start => {
+      var rng = random.stream(seed, start)
+      var design = try Design.opened_by(openers, tight, budget, edit rng)
+
+      // Without the rules, most starts climb to one design. A few go without, for variety.
+      is_wild = start % 4 == 3
+      if not is_wild { design = (try climb_from(design, model, edit rng)).design }
+
+      // The rules take over from here. The tight limits would let trials that aren't placed yet
+      // keep a face from the one that needs it.
+      design.raise_limits(limits)
+      dealt = Timetable.deal(design, rules, session_count, edit rng, is_two_way)
+      fit_to_rules(dealt, model, is_wild, edit rng)
+    })
+
+    prove every climb in climbs {
+      if climb is some(done) {
+        done.design.trials.size == budget and done.design.limits == limits
+      }
+    }
+
+    found = climbs.filter_map(climb => climb)
+    if not found.is_empty() or not is_two_way { return found }
+    is_two_way = false
+  }
 }
 
 // The same budget and the same limits.
@@ -110,7 +138,8 @@ fn climb_within(
     previous = standing.log_determinant
     visits += free_count
 
-    for at in timetable.design.opener_count..timetable.design.trials.size {
+    for turn in timetable.design.opener_count..timetable.design.trials.size {
+      at = timetable.in_turn(turn)
       stir(edit timetable, at, edit rng)
       first_trader = rng.below(free_count)
       traders = List.filled_by(
@@ -144,7 +173,7 @@ fn stir(edit timetable: Timetable, at: Size, edit rng: random.Rng) {
   }
 }
 
-// Places the trials in order. One that clashes changes places with a later one that fits, or else
+// Places the trials in turn. One that clashes changes places with a later one that fits, or else
 // makes the best exchange that ends the clash. Returns the trials for which there was none.
 fn place_all(
   edit timetable: Timetable,
@@ -156,7 +185,8 @@ fn place_all(
 
   var standing = try Standing.of(model, model.information(timetable.design.trials, ridge))
   var clashing = Set<Size>()
-  for at in 0..timetable.design.trials.size {
+  for turn in 0..timetable.design.trials.size {
+    at = timetable.in_turn(turn)
     if timetable.place(at) == 0 { continue }
     is_open = timetable.open_faces(at)
     later = later_trials(timetable, at, breadth: 1, edit rng)
@@ -223,14 +253,15 @@ fn trade_for_open_face(design: Design, is_open: [Bool], at: Size, others: [Size]
   none
 }
 
-// Some of the trials after this one, with those of its own session first.
+// Some of the trials whose turns come after this one's, with those of its own session first.
 fn later_trials(timetable: Timetable, at: Size, breadth: Size, edit rng: random.Rng) -> List<Size> {
+  turn = timetable.in_turn(at)
   var later = List<Size>()
   for stride in [timetable.session_count, 1] {
-    count = (timetable.design.trials.size - 1 - at) / stride
+    count = (timetable.design.trials.size - 1 - turn) / stride
     first = rng.below(count + 1)
     for step in 0..min(count, breadth * least_traders / 2) {
-      later.push(at + stride * (1 + (first + step) % count))
+      later.push(timetable.in_turn(turn + stride * (1 + (first + step) % count)))
     }
   }
 

@@ -8,6 +8,7 @@ pub type Timetable {
   pub readonly design: Design,
   pub readonly session_count: Size,
   rules: SessionRules,
+  is_backward: List<Bool>,         // Whether each session is worked on from its end.
   is_placed: List<Bool>,           // A trial that isn't placed clashes with nothing.
   shown: Map<(Size, Size), Size>,  // The placed trials, by session and face.
   met: Map<(Size, Pair), Size>,    // The placed trials, by session and pair.
@@ -17,12 +18,13 @@ pub type Timetable {
   }
 
 // Shares each pair's repeats evenly among the sessions, in a random order after any openers. No
-// trial is placed yet.
+// trial is placed yet. If it's two-way, about half of the sessions will be worked on backward.
 pub fn Timetable.deal(
   take design: Design,
   rules: SessionRules,
   session_count: Size,
   edit rng: random.Rng,
+  is_two_way: Bool = false,
 ) -> Timetable {
   claim result.design.trials.size == (old design).trials.size
   claim result.design.limits == (old design).limits
@@ -33,8 +35,18 @@ pub fn Timetable.deal(
     design.exchange(:swap(at, at - session_count * rng.below(earlier_count + 1)))
   }
 
+  is_backward = List.filled_by(session_count, _ => is_two_way and rng.chance(0.5))
   is_placed = List.filled(design.trials.size, false)
-  Timetable { design, session_count, rules, is_placed, shown: Map(), met: Map() }
+  Timetable { design, session_count, rules, is_backward, is_placed, shown: Map(), met: Map() }
+}
+
+// The trial to work on at this turn. The openers always come first. Since it only mirrors a
+// session, it also gives a trial's turn.
+pub fn Timetable.in_turn(self, turn: Size) -> Size {
+  session = turn % @session_count
+  if turn < @design.opener_count or not @is_backward[session] { return turn }
+  first = if session < @design.opener_count { session + @session_count } else { session }
+  first + (@design.trials.size - 1 - turn) / @session_count * @session_count
 }
 
 // Any trial of the same session.

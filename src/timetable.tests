@@ -51,3 +51,25 @@ test "through any exchanges, there are clashes just when a rule is broken" (
     expect is_fair == [0, 1, 2, 3, 4, 5, 6].all(each => not timetable.has_clash(each))
   }
 }
+
+test "every trial gets one turn, and some sessions are worked on backward" (count: Sessions) {
+  var rng = random.new(1), backward_count = 0
+  openers = List.filled(each(0, 1) * count, Pair { left: 0, right: 1 })
+  for budget in 12..40 {
+    design =
+      Design.opened_by(openers, List.filled(5, 40), budget, edit rng) else panic("there's room")
+    timetable = Timetable.deal(design, SessionRules { gap: 1 }, count, edit rng, is_two_way: true)
+    for session in 0..count {
+      own = List
+        .filled_by(budget, at => Size(at))[openers.size..]
+        .filter(at => at % count == session)
+      turns = own.map(turn => timetable.in_turn(turn))
+      expect turns == own or turns == own.reversed()
+      if turns != own { backward_count += 1 }
+    }
+
+    for opener in 0..openers.size { expect timetable.in_turn(opener) == opener }
+  }
+
+  expect 7 * count <= backward_count <= 21 * count
+}
