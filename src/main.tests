@@ -1135,3 +1135,24 @@ test "with no session rule, a seed's lists are as they were" with scenarios {
     expect saved_rows()[1..].map(row => row[2..].join("-")).join(" ") == pairs
   })
 }
+
+test "each of ten volunteers can see every pair of seven faces, with a gap of 2" with scenarios {
+  set_time_limit(120s)
+  expect_summary(
+    "face,wrinkles\na,0\nb,1\nc,2\nd,3\ne,4\nf,5\ng,6\n",
+    "feature,guess\nwrinkles,0.5\n",
+    "--trials 210 --sessions 10 --unique-pairs --gap 2",
+    """
+      Trials                   210
+      Sessions                 10
+      Different pairs          21
+      Faces used               7 of 7
+      Most showings of a face  60
+      D-efficiency             at least 99.9%
+
+      Feature   Guess  Standard error
+      wrinkles    0.5          0.0692
+
+      """,
+  )
+}
