@@ -23,6 +23,8 @@
 11. The opening pair that the summary names is trial 1 of every session in my saved lists.
 12. With no session rule, each seed gives the lists that it has always given.
 13. With no easy start, a pair is as likely to come in a session's second half as in its first.
+14. If the program finds one session by itself, and repeating it would keep my limits, I get a design
+    for any number of sessions of that length.
 
 ## Other rules
 - A value is far off if it's more than 10 usual distances from its feature's median, among the faces

@@ -92,6 +92,10 @@ when the gap is nearly half the number of faces, or the limits leave no showing 
 says that it found none, and names your rules. Another `--seed` may find one. A design that's found
 under such rules may also be further from the best than usual.
 
+More volunteers are no obstacle, though. If it finds one session by itself, and repeating that would
+keep your limits, any number of sessions of that length gets a design with the same `--seed`. They
+may then have the same pairs, each in a random order. A very tight gap may allow only a few orders.
+
 With 300 faces and 3,000 trials in 50 sessions, all three rules take a few seconds. With 1000000
 trials they take minutes.
 
@@ -127,8 +131,8 @@ and the session rules, and **the older face may be on either side.** The efficie
 against the same best design as without the flag, so it shows what the easy start costs.
 
 With `--gap`, the two opening faces can't come again at once, so they lean toward a session's second
-half, and the others slightly toward its first. If the gap is nearly half the number of faces, other
-pairs may lean strongly too.
+half, and the others slightly toward its first. If the gap is about a third of the number of faces or
+more, other pairs may lean strongly too.
 
 A study that's refused without the flag gets the same refusal with it. To tell, it searches without
 the flag first, so a run takes about twice as long. There's also no design, and the message names
@@ -270,7 +274,8 @@ is given the same two. That they're the oldest and the youngest is only tested.
 - That a singular matrix is never taken for one that can be inverted.
 - The estimate of rounding, on studies with stray values and large offsets, and whether a refusal
   blames a face, a feature or the guesses.
-- Whether the search finds a design when there is one, and how good it is.
+- Whether the search finds a design when there is one, and how good it is. That includes finding
+  many sessions where it finds one.
 - That trials are numbered in order in each session, the sessions' lengths, that they share the
   pairs evenly if there's no session rule, that their order is random after any opener, and that
   each face's sides are balanced.

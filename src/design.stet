@@ -84,13 +84,7 @@ pub fn Design.opened_by(
   claim if openers.is_empty() and budget <= most_trials(limits) { result is not none }
   claim never panics
 
-  var design = Design { trials: [], limits, shown: List.filled(limits.size, 0) }
-  for pair in openers {
-    if not design.has_room(pair.left) or not design.has_room(pair.right) { return none }
-    design.add(pair)
-  }
-
-  design.opener_count = openers.size
+  var design = try Design.of(openers, limits, openers.size)
   spare = List.filled_by(limits.size, face => Size(limits[face] - design.shown[face]))
   if budget - openers.size > most_trials(spare) { return none }
   others = Design.random(spare, budget - openers.size, edit rng)
@@ -102,6 +96,26 @@ pub fn Design.opened_by(
     design.add(pair)
   }
 
+  design
+}
+
+// Returns the design with just these trials, or none if they go over a limit.
+pub fn Design.of(trials: [Pair], limits: [Size], opener_count: Size) -> Design? {
+  require opener_count <= trials.size
+  require every pair in trials {
+    pair.left != pair.right and pair.left < limits.size and pair.right < limits.size
+  }
+
+  claim if result is some(design) { design.trials == trials and design.limits == limits }
+  claim if trials.is_empty() { result is not none }
+
+  var design = Design { trials: [], limits, shown: List.filled(limits.size, 0) }
+  for pair in trials {
+    if not design.has_room(pair.left) or not design.has_room(pair.right) { return none }
+    design.add(pair)
+  }
+
+  design.opener_count = opener_count
   design
 }
 

@@ -120,7 +120,7 @@ pub fn make_plan(catalog: Catalog, guesses: [F64], request: Request) -> Plan {
 
   model = Model.of(catalog, face_axes, guesses)
     else fail explain_failure(catalog, face_axes, guesses, limits, request)
-  var design = find_design(model, limits, request)
+  var design = find_design(model, catalog, limits, request)
     else fail explain_failure(catalog, face_axes, guesses, limits, request)
   if not has_sound_figures(design, model, catalog, guesses) {
     fail explain_failure(catalog, face_axes, guesses, limits, request)
@@ -130,7 +130,7 @@ pub fn make_plan(catalog: Catalog, guesses: [F64], request: Request) -> Plan {
   var opener: Pair? = none
   if request.easy_start {
     pair = choose_opener(catalog, guesses, limits, request)
-    design = find_design(model, limits, request, List.filled(request.session_count, pair))
+    design = find_design(model, catalog, limits, request, List.filled(request.session_count, pair))
       else fail Refusal.no_easy_start(:search_failed)
     if not has_sound_figures(design, model, catalog, guesses) {
       fail Refusal.no_easy_start(:search_failed)
@@ -172,17 +172,46 @@ fn choose_opener(catalog: Catalog, guesses: [F64], limits: [Size], request: Requ
   pair
 }
 
-fn find_design(model: Model, limits: [Size], request: Request, openers: [Pair] = []) -> Design? {
+fn find_design(
+  model: Model,
+  catalog: Catalog,
+  limits: [Size],
+  request: Request,
+  openers: [Pair] = [],
+) -> Design? {
   claim if result is some(design) {
     design.trials.size == request.budget and design.limits == limits
   }
 
-  (budget, rules, session_count) = (request.budget, request.rules, request.session_count)
+  Request { budget, rules, session_count, seed, .. } = request
   if rules.is_empty() {
-    return search.best_design(model, limits, budget, request.seed, openers)
+    return search.best_design(model, limits, budget, seed, openers)
   }
 
-  search.best_within_rules(model, limits, budget, rules, session_count, request.seed, openers)
+  found = search.best_within_rules(model, limits, budget, rules, session_count, seed, openers)
+  if found is not none or session_count == 1 { return found }
+  for own_limits in limits_for_one_session(catalog, request) {
+    repeated = search.best_by_repeating(
+      model, own_limits, limits, budget, rules, session_count, seed, openers,
+    )
+    if repeated is not none { return repeated }
+  }
+
+  none
+}
+
+// The limits under which to look for a session to repeat. Its share of each limit is the likeliest
+// to give one. The others are what a run for one session has, with and without --max-showings, so
+// that a session that such a run finds is never missed.
+fn limits_for_one_session(catalog: Catalog, request: Request) -> List<List<Size>> {
+  length = request.longest_session()
+  choices = [
+    catalog.limits(request.default_limit, request.budget)
+      .map(limit => Size(limit / request.session_count)),
+    catalog.limits(request.default_limit, length),
+    catalog.limits(none, length),
+  ]
+  Set.of(choices.map(limits => limits.map(limit => Size(min(limit, length))))).keys()
 }
 
 spec fn is_model_of(model: Model, catalog: Catalog, guesses: [F64]) -> Bool {
@@ -232,7 +261,7 @@ fn explain_failure(
 
   zeros = List.filled(catalog.features.size, 0.0)
   model = Model.of(catalog, face_axes, zeros) else panic("with guesses of 0, every pair counts")
-  design = find_design(model, limits, request) else return :search_failed
+  design = find_design(model, catalog, limits, request) else return :search_failed
   errors = model.rounding_errors(catalog, zeros, factored(model, design), request.budget)
   if badly_rounded(catalog, errors) is some(feature) {
     :lost_to_rounding(feature)

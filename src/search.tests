@@ -155,3 +155,36 @@ test "with an opener and any rules, it finds a design just when there's one, and
     expect (sample.determinant(trials) / best).is_near(1.0, 1e-6)
   }
 }
+
+test "repeating finds a design just when one session fits its share, though some may be shorter" (
+  few: [Limit; 5],
+  small: SmallRules,
+  has_opener: Bool,
+  seed: u16,
+) {
+  set_time_limit(120s)
+  (shares, rules) = (few.map(limit => Size(limit)), small.rules())
+  (length, count) = (2 + seed % 2, 2 + seed / 2 % 3)
+  budget = length * count - seed / 6 % count
+  limits = shares.map(share => Size(share * count + seed % count))
+  opener: Pair? = if has_opener { Pair { left: 3, right: 1 } } else { none }
+  openers = if opener is some(pair) { List.filled(count, pair) } else { List<Pair>() }
+  sample = Sample.random(5, 1 + seed % 2, seed)
+
+  found = best_by_repeating(sample.model(), shares, limits, budget, rules, count, seed, openers)
+  expect (found is not none)
+    == (sample.best_fair_determinant(shares, [length], rules, opener) > 1e-12)
+  design = found else return
+  expect design.trials.size == budget and design.trials[..openers.size] == openers
+  var sessions = List.filled(count, List<Pair>())
+  for at, pair in design.trials { sessions[at % count].push(pair) }
+  expect sessions.all(pairs => is_fair_session(pairs, rules))
+}
+
+test "a session isn't repeated if that would take a face over its limit" {
+  // The best session shows the last face twice.
+  model = Sample { rows: [[0.0], [1.0], [9.0]], guesses: [0.0] }.model()
+  rules = SessionRules { unique_pairs: true }
+  expect best_by_repeating(model, [2, 2, 2], [6, 6, 6], 6, rules, 3, 1) is not none
+  expect best_by_repeating(model, [2, 2, 2], [6, 6, 5], 6, rules, 3, 1) is none
+}

@@ -26,6 +26,9 @@ const most_visits = 300_000
 // How many times a pass tries to move each trial within its session.
 const stirs = 4
 
+// A session is repeated only if its efficiency is within about this much of the best that's found.
+const repeated_within = 0.01
+
 // Returns the best design found that keeps the rules, with its trials in a timetable's order. It
 // begins with the openers, of which there may be one for each session.
 pub fn best_within_rules(
@@ -42,6 +45,40 @@ pub fn best_within_rules(
   climbs = climbs_within_rules(model, limits, budget, rules, session_count, seed, openers)
   best = try climbs.max_by(climb => climb.standing.log_determinant)
   best.design
+}
+
+// Like `best_within_rules`, but it searches for one session by itself, within `own_limits`. Any
+// such sessions that could be repeated within `limits` are given out in turn, and then it climbs
+// from there. Mending has to succeed in every session at once, so this can find what that misses.
+pub fn best_by_repeating(
+  model: Model,
+  own_limits: [Size],
+  limits: [Size],
+  budget: Size,
+  rules: SessionRules,
+  session_count: Size,
+  seed: Int,
+  openers: [Pair] = [],
+) -> Design? {
+  claim if result is some(best) { best.trials.size == budget and best.limits == limits }
+
+  (length, opener) = (budget.ceil_div(session_count), openers.first_items(1))
+  shares = limits.map(limit => Size(limit / session_count))
+  var singles = climbs_within_rules(model, own_limits, length, rules, 1, seed, opener)
+  singles.retain(single => Design.of(single.design.trials, shares, 0) is not none)
+  highest = try singles.map(single => single.standing.log_determinant).max()
+  lowest = highest - repeated_within * F64(model.feature_count)
+  singles.retain(single => single.standing.log_determinant >= lowest)
+
+  // A shorter session goes without the last trial.
+  trials = List.filled_by(budget, at => {
+    singles[at % session_count % singles.size].design.trials[at / session_count]
+  })
+
+  design = Design.of(trials, limits, openers.size) else panic("each session keeps to its share")
+  var rng = random.new(seed)
+  climb = try fit_to_rules(Timetable.of(design, rules, session_count), model, false, edit rng)
+  climb.design
 }
 
 // The climbs that kept the rules, from several starts.

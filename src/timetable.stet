@@ -17,6 +17,13 @@ pub type Timetable {
     @design.trials.size == old @design.trials.size and @design.limits == old @design.limits
   }
 
+// Takes the trials in the order that they have. None is placed yet.
+pub fn Timetable.of(take design: Design, rules: SessionRules, session_count: Size) -> Timetable {
+  is_backward = List.filled(session_count, false)
+  is_placed = List.filled(design.trials.size, false)
+  Timetable { design, session_count, rules, is_backward, is_placed, shown: Map(), met: Map() }
+}
+
 // Shares each pair's repeats evenly among the sessions, in a random order after any openers. No
 // trial is placed yet. If it's two-way, about half of the sessions will be worked on backward.
 pub fn Timetable.deal(
@@ -36,8 +43,7 @@ pub fn Timetable.deal(
   }
 
   is_backward = List.filled_by(session_count, _ => is_two_way and rng.chance(0.5))
-  is_placed = List.filled(design.trials.size, false)
-  Timetable { design, session_count, rules, is_backward, is_placed, shown: Map(), met: Map() }
+  Timetable { ..Timetable.of(design, rules, session_count), is_backward }
 }
 
 // The trial to work on at this turn. The openers always come first. Since it only mirrors a
