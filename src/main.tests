@@ -1156,3 +1156,48 @@ test "each of ten volunteers can see every pair of seven faces, with a gap of 2"
       """,
   )
 }
+
+test "a perfect design is reported as one, though a feature's only face has a low limit"
+    with scenarios {
+  set_time_limit(120s)
+  (budget, error) = each((120, " 0.2094"), (1200, "0.06521"), (6000, "0.02913"))
+  expect_summary(
+    "face,wrinkles,glasses,max_showings\na,0,0,\nb,1,0,\nc,0,1,4\n",
+    "feature,guess\nwrinkles,1\nglasses,0\n",
+    "--trials {budget}",
+    """
+      Trials                   {budget}
+      Sessions                 1
+      Different pairs          2
+      Faces used               3 of 3
+      Most showings of a face  {budget}
+      D-efficiency             at least 99.9%
+
+      Feature   Guess  Standard error
+      wrinkles      1         {error}
+      glasses       0               1
+
+      """,
+  )
+}
+
+test "the example is reported as 97% or better if only its two limited faces have glasses"
+    with scenarios {
+  set_time_limit(120s)
+  var faces = ""
+  for line in example_faces.utf8_lossy().lines() {
+    glasses = match line.cut(',').0 {
+      "face" => "glasses"
+      "f03" | "f18" => "1"
+      else => "0"
+    }
+
+    faces.add("{line},{glasses}\n")
+  }
+
+  with_tool(() => {
+    write_file("faces", faces)
+    write_file("guesses", example_guesses.utf8_lossy() + "glasses,0.3\n")
+    expect printed_percent("--trials 1200 --sessions 4") >= 97.0
+  })
+}
