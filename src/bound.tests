@@ -110,3 +110,65 @@ test "it allows for a gap that lets only some faces reach their limit" {
   efficiency = sample.determinant(design.trials) / best
   expect 0.99 * efficiency < efficiency_bound(sample.model(), design, rules) <= efficiency
 }
+
+type Scarcity = Int where 1 <= it <= 30
+type Power = Int where 7 <= it <= 14
+
+// The first face has no feature, and each other face has one of its own. No determinant is above
+// the product of its matrix's diagonal, and a feature's cell there grows only with its own face's
+// trials. That gives a ceiling on the best design, which pairing each face with the first all but
+// reaches.
+test "is within 1% of the true efficiency, however few trials can measure some features" (
+  scarce: [Scarcity; 3],
+  power: Power,
+  seed: u16,
+) {
+  var rng = random.new(seed)
+  budget = Size((1 << power) + rng.below(100))
+  limits = [budget, budget] + scarce[..=seed % 3].map(limit => Size(limit))
+  feature_count = limits.size - 1
+  sizes = List.filled_by(feature_count, _ => 0.1 + 9.0 * rng.float())
+  sample = Sample {
+    rows: List.filled_by(limits.size, face => {
+      List.filled_by(feature_count, feature => if face == feature + 1 {
+        sizes[feature]
+      } else {
+        0.0
+      })
+    }),
+    guesses: List.filled(feature_count, 0.0),
+  }
+
+  var trials = List<Pair>(), ceiling = 1.0
+  for face in 2..limits.size { trials.grow_by(limits[face], Pair { left: 0, right: face }) }
+  trials.grow_to(budget, Pair { left: 0, right: 1 })
+  for feature, size in sizes { ceiling *= F64(limits[feature + 1]) * size * size / 4.0 }
+
+  design = Design.of(trials, limits, 0) else panic("it keeps the limits")
+  at_least = (sample.determinant(trials) / ceiling).pow(1.0 / F64(feature_count))
+  expect 0.99 * at_least < efficiency_bound(sample.model(), design) < 1.0
+}
+
+// Losing one trial of a scarce face costs a known amount, which the bound has to show.
+test "where a few faces have a rare feature, it's high for a good design and true of a worse one" (
+  scarce: [Scarcity; 3],
+  seed: u16,
+) {
+  set_time_limit(120s)
+  var sample = Sample.random(8, 3, seed)
+  rare_count = 1 + seed % 3
+  for face in 0..8 {
+    sample.rows[face][2] = if face < rare_count { 1.0 } else { 0.0 }
+  }
+
+  limits = List.filled_by(8, face => Size(if face < rare_count { scarce[face] + 1 } else { 900 }))
+  model = sample.model()
+  good = searched(model, limits, 900)
+  expect efficiency_bound(model, good) > 0.97
+
+  var worse = copy good
+  at = good.trials.find_where(pair => pair.has(0)) else return
+  worse.exchange(:replace(at, Pair { left: 6, right: 7 }))
+  ratio = sample.determinant(worse.trials) / sample.determinant(good.trials)
+  expect efficiency_bound(model, worse) <= ratio.pow(1.0 / 3.0)
+}
