@@ -197,8 +197,17 @@ information matrix, and the search exchanges pairs to raise that matrix's determ
   suppose that the guesses are right, and that all volunteers share the same effects.
 - **The D-efficiency** compares the design with the best possible one for the same faces, guesses,
   budget, limits and session rules, with no easy start. At 98%, the best would be worth at most
-  about 2% more trials. It's a lower bound, and can be far below the truth when there are hardly
-  more trials than features or the session rules are very tight, even for the best design.
+  about 2% more trials. It's a lower bound.
+
+**The efficiency can be far too low,** even for the best design, in these cases. Compare the standard
+errors instead.
+
+- There are hardly more trials than features.
+- A handful of showings has to measure several features. That's when only a few faces with limits
+  such as 1 or 2 have them, or when the guesses make the answer certain for every other pair.
+- The limits leave hardly any choice of pairs, as when the budget is near the most that they allow,
+  and one face has to be in most trials.
+- The session rules are very tight, or there's a gap in sessions of just two or three trials.
 
 ## What's proved and what's tested
 
@@ -265,6 +274,7 @@ is given the same two. That they're the oldest and the youngest is only tested.
 - That the printed efficiency is never above the true one, against trying every design of small
   studies, against bounds worked out by hand, and against better designs of larger studies. That
   includes small studies with session rules. The argument is at the top of src/bound.stet.
+- That it's close to the true one, even if only faces with low limits have some feature.
 - The refusals for session rules: when a session is too long, the longest that's allowed, and that
   the guesses aren't blamed for what the rules cause.
 - That an easy start takes the oldest and the youngest face, with ties, and that its efficiency is

@@ -161,9 +161,9 @@ test "where a few faces have a rare feature, it's high for a good design and tru
     sample.rows[face][2] = if face < rare_count { 1.0 } else { 0.0 }
   }
 
-  limits = List.filled_by(8, face => Size(if face < rare_count { scarce[face] + 1 } else { 900 }))
+  limits = List.filled_by(8, face => Size(if face < rare_count { scarce[face] + 1 } else { 300 }))
   model = sample.model()
-  good = searched(model, limits, 900)
+  good = searched(model, limits, 300)
   expect efficiency_bound(model, good) > 0.97
 
   var worse = copy good

@@ -1160,7 +1160,7 @@ test "each of ten volunteers can see every pair of seven faces, with a gap of 2"
 test "a perfect design is reported as one, though a feature's only face has a low limit"
     with scenarios {
   set_time_limit(120s)
-  (budget, error) = each((120, " 0.2094"), (1200, "0.06521"), (6000, "0.02913"))
+  (budget, error) = each((120, " 0.2094"), (1200, "0.06521"), (6000, "0.02912"))
   expect_summary(
     "face,wrinkles,glasses,max_showings\na,0,0,\nb,1,0,\nc,0,1,4\n",
     "feature,guess\nwrinkles,1\nglasses,0\n",

@@ -34,6 +34,11 @@ pub fn Supply.cost(self, prices: [F64]) -> F64 {
   total
 }
 
+// How many times over its limit a face is wanted, or 1 if it's within it.
+pub fn Supply.overload(self, face: Size, demands: [F64]) -> F64 {
+  max(demands[face] / @limits[face], 1.0)
+}
+
 // How many showings to allow each face, given how many are wanted at these prices. The spare ones
 // all go at one price, the lowest at which they suffice.
 pub fn Supply.ration(self, demands: [F64], prices: [F64], softness: F64) -> List<F64> {
