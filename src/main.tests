@@ -1201,3 +1201,63 @@ test "the example is reported as 97% or better if only its two limited faces hav
     expect printed_percent("--trials 1200 --sessions 4") >= 97.0
   })
 }
+
+fn expect_one_feature(feature: Str, guesses: Str, table: Str) {
+  expect_summary(
+    "face,{feature}\na,0\nb,1\n",
+    guesses,
+    "--trials 2",
+    """
+      Trials                   2
+      Sessions                 1
+      Different pairs          1
+      Faces used               2 of 2
+      Most showings of a face  2
+      D-efficiency             at least 99.9%
+
+      Feature  Guess  Standard error
+      {table}
+
+      """,
+  )
+}
+
+test "extra columns in the guesses are ignored, whatever their headings" with scenarios {
+  expect_one_feature(
+    "x",
+    """
+      "","feature","guess","note","note",""
+      "1","x",1,"from the pilot","rough","check"
+      """,
+    "x            1           1.595",
+  )
+}
+
+test "a feature is found however it's composed, and printed as the faces spell it" with scenarios {
+  (in_faces, in_guesses) = each(("ひげ", "ひけ\u{3099}"), ("ひけ\u{3099}", "ひげ"))
+  expect_one_feature(
+    in_faces,
+    "feature,guess\n{in_guesses},1\n",
+    "{in_faces}         1           1.595",
+  )
+}
+
+test "a column that's needed can't come twice, however it's composed" with scenarios {
+  (faces, guesses, message) = each(
+    (
+      "face,x\na,0\nb,1\n",
+      "feature,guess,guess\nx,1,2\n",
+      `guesses: line 1: two columns are named "guess"`,
+    ),
+    (
+      "face,ひげ,ひけ\u{3099}\na,0,0\nb,1,0\nc,0,1\n",
+      "feature,guess\nひげ,1\nひけ\u{3099},1\n",
+      "faces: line 1: two columns are named \"ひけ\u{3099}\"",
+    ),
+  )
+  with_tool(() => {
+    write_file("faces", faces)
+    write_file("guesses", guesses)
+    expect design("--trials 4") == CommandResult { exit_code: 2, stderr: "facepairs: {message}\n" }
+  })
+}
