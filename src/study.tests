@@ -99,3 +99,60 @@ test "a damaged file is read or refused, and never causes a panic" (position: u8
   catalog = read_faces(input) catch _ { return }
   expect catalog.faces.all(face => face.values.size == catalog.features.size)
 }
+
+// Each name can be spelled in these ways. Case, width and a missing mark make another name.
+const spellings: List<List<Text>> = [
+  ["ひげ", "ひけ\u{3099}"],
+  ["ひけ"],
+  ["ﾋｹﾞ"],
+  ["ヒゲ", "ヒケ\u{3099}"],
+  ["\u{e2}ge", "a\u{302}ge"],
+  ["\u{c2}ge", "A\u{302}ge"],
+  ["\u{1ec7}", "e\u{323}\u{302}", "e\u{302}\u{323}", "\u{ea}\u{323}"],
+]
+
+type Name = Int where 0 <= it <= 6
+type Heading = Int where 0 <= it <= 3
+
+fn spelled(name: Name, choice: u8) -> Text { spellings[name][choice % spellings[name].size] }
+
+test "the guesses depend on neither their extra columns nor how either file composes a name" (
+  choices: [(u8, u8); 7],
+  extras: List<(Heading, u8)>,
+) {
+  features = List.filled_by(7, name => spelled(name, choices[name].0))
+  catalog = read_faces("face,{features.join(",")}\nx,0,0,0,0,0,0,0")
+  expect catalog.features == features
+
+  var rows: List<List<Text>> = [["feature", "guess"]]
+  for name in reverse 0..7 { rows.push([spelled(name, choices[name].1), "{name}"]) }
+  for (heading, place) in extras {
+    at = place % (rows[0].size + 1)
+    rows[0].insert(at, ["", "note", "Guess", "face"][heading])
+    for edit row in rows[1..] { row.insert(at, "9") }
+  }
+
+  expect read_guesses(rows.map(row => row.join(",")).join("\n"), catalog.features)
+    == [0.0, 1.0, 2.0, 3.0, 4.0, 5.0, 6.0]
+}
+
+test "two names in one file are a mistake just if they're one name" (
+  first: (Name, u8),
+  second: (Name, u8),
+) {
+  (a, b) = (spelled(first.0, first.1), spelled(second.0, second.1))
+  is_one = first.0 == second.0
+  expect faces_mistake("face,{a},{b}\nx,1,2")
+    == if is_one { "line 1: two columns are named \"{b}\"" } else { "no mistake" }
+
+  message = if is_one { "\"{b}\" already has a guess" } else { "the faces have no feature \"{b}\"" }
+  expect read_guesses("feature,guess\n{a},1\n{b},2", [a]) fails Mistake {
+    message: "line 3: {message}",
+  }
+}
+
+test "the guesses can't have two columns for the feature or for the guess" {
+  name = each("feature", "guess")
+  expect guesses_mistake("feature,,guess,{name}\na,,1,1\nb,,1,1")
+    == "line 1: two columns are named \"{name}\""
+}
