@@ -62,7 +62,11 @@
 - At every point in the lists, each face has been on the left as often as on the right, give or take
   one. The model has no term for a preference for one side.
 - Two faces' names can't differ only in case or in Unicode composition. Two faces may have the same
-  features. Spaces around a cell, empty rows and extra columns in the guesses are ignored.
+  features. Spaces around a cell and empty rows are ignored.
+- Extra columns in the guesses are ignored, even with no heading or the same one. Two `feature` or
+  `guess` columns are a mistake, and so is an unnamed column of the faces.
+- Features' names that differ only in Unicode composition are one feature, which is printed as the
+  faces spell it. Having both in one file is a mistake. Case matters.
 - The lists replace the file that `--out` names. They begin with a byte-order mark if the faces file
   does, and names are written as given, even if a spreadsheet would take one for a formula.
 - The lists are saved before the summary is printed, so they're already replaced if printing fails.

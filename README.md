@@ -263,8 +263,8 @@ the saved file begins with the two faces that were chosen as the opening pair, a
 is given the same two. That they're the oldest and the youngest is only tested.
 
 **Only tested:**
-- Reading the files, including that each face gets its own row's limit, and that two names can't
-  differ only in case.
+- Reading the files, including that each face gets its own row's limit, that two faces' names
+  can't differ only in case, and that a feature's name may be composed either way.
 - Which features are named as inseparable, against exact arithmetic, and on both sides of the
   tolerances for a refusal and for a warning.
 - Which values are far off, against exact arithmetic and on both sides of 10 usual distances. With

@@ -4,6 +4,8 @@ import unicode
 
 const name_column = "face"
 const limit_column = "max_showings"
+const feature_column = "feature"
+const guess_column = "guess"
 
 pub data Face {
   name: Text,
@@ -43,7 +45,7 @@ pub fn Catalog.usual_gap(self, feature: Size) -> F64? {
 
 // Reads a table with a row for each face. Every column but its name and its limit is a feature.
 pub fn read_faces(bytes: [u8]) -> Catalog {
-  sheet = read_sheet(bytes)
+  sheet = read_sheet(bytes, _ => true)
   name_at = sheet.column(name_column)
   limit_at = sheet.header.find(limit_column)
   features = sheet.header.filter(name => name != name_column and name != limit_column)
@@ -80,36 +82,44 @@ pub fn read_faces(bytes: [u8]) -> Catalog {
 
 // Reads a table with a row for each feature, and returns the guesses in the order of `features`.
 pub fn read_guesses(bytes: [u8], features: [Text]) -> List<F64> {
-  sheet = read_sheet(bytes)
-  feature_at = sheet.column("feature")
-  guess_at = sheet.column("guess")
+  sheet = read_sheet(bytes, heading => heading == feature_column or heading == guess_column)
+  feature_at = sheet.column(feature_column)
+  guess_at = sheet.column(guess_column)
+  keys = features.map(feature => heading_key(feature))
 
   var guesses = Map<Text, F64>()
   for row in sheet.rows {
     feature = row.cells[feature_at]
-    if not features.has(feature) { fail row.mistake("the faces have no feature \"{feature}\"") }
-    if guesses.has(feature) { fail row.mistake("\"{feature}\" already has a guess") }
-    guesses[feature] = row.number(guess_at, "guess")
+    key = heading_key(feature)
+    if not keys.has(key) { fail row.mistake("the faces have no feature \"{feature}\"") }
+    if guesses.has(key) { fail row.mistake("\"{feature}\" already has a guess") }
+    guesses[key] = row.number(guess_at, guess_column)
   }
 
-  features.map(feature => guesses.get(feature)
+  features.map(feature => guesses.get(heading_key(feature))
     else fail Mistake { message: "\"{feature}\" has no guess (write 0 if you expect no effect)" })
 }
+
+// Headings that differ only in Unicode composition look alike, so they're one. Case still matters.
+fn heading_key(heading: Str) -> Text { unicode.nfc(heading) }
 
 // A CSV file, with the spaces around its cells removed. Each row is as long as the header.
 type Sheet { header: List<Text>, rows: List<Row> }
 type Row { line: Int, cells: List<Text> }
 
-fn read_sheet(bytes: [u8]) -> Sheet {
+// Each column that's used has to have a heading of its own.
+fn read_sheet(bytes: [u8], is_used: fn(Str) -> Bool) -> Sheet {
   text = bytes.utf8() else fail Mistake {
     message: "it isn't UTF-8 (if it's Shift_JIS, save it from Excel as \"CSV UTF-8\")",
   }
 
   rows = read_rows(text) catch e { fail Mistake { message: "{e}" } }
   header = rows.first() else fail Mistake { message: "it's empty" }
+  var keys = Set<Text>()
   for at, name in header.cells {
+    if not is_used(name) { continue }
     if name.is_empty() { fail header.mistake("column {at + 1} has no name") }
-    if header.cells[..at].has(name) { fail header.mistake("two columns are named \"{name}\"") }
+    if not keys.add(heading_key(name)) { fail header.mistake("two columns are named \"{name}\"") }
   }
 
   for row in rows {
