@@ -1261,3 +1261,31 @@ test "a column that's needed can't come twice, however it's composed" with scena
     expect design("--trials 4") == CommandResult { exit_code: 2, stderr: "facepairs: {message}\n" }
   })
 }
+
+test "a value with decimals is far off only beyond exactly 10 usual distances" with scenarios {
+  (last, warning) = each(
+    ("1.5", ""),
+    (
+      "1.5000000001",
+      "\nWarning: face \"d\" is far from the others in \"wrinkles\", and is in 10 of 10 trials.\n"
+        + "{far_off_advice}\n",
+    ),
+  )
+  expect_summary(
+    "face,wrinkles\na,0.4\nb,0.5\nc,0.6\nd,{last}\n",
+    "feature,guess\nwrinkles,0\n",
+    "--trials 10",
+    """
+      Trials                   10
+      Sessions                 1
+      Different pairs          1
+      Faces used               2 of 4
+      Most showings of a face  10
+      D-efficiency             at least 99.9%
+
+      Feature   Guess  Standard error
+      wrinkles      0           0.575
+      {warning}
+      """,
+  )
+}
