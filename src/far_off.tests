@@ -70,3 +70,28 @@ test "agrees with exact arithmetic, in any units" (
   expect far_faces(catalog_of(rows.map(row => row.map(value => unit * F64(value + 100)))))
     == expected
 }
+
+type Digits = Int where -400_000_000_000_000 <= it <= 400_000_000_000_000
+type Step = Int where 1 <= it <= 10_000_000_000_000
+type Nudge = Int where -1 <= it <= 1
+
+// The last value is 10 steps from the middle, give or take 1 in its last digit. Unless the `others`
+// change them, that's the middle and a step is the usual distance.
+test "numbers of up to 15 digits are judged exactly as they're written" (
+  middle: Digits,
+  step: Step,
+  others: List<Level>,
+  nudge: Nudge,
+  is_above: Bool,
+  power: i8,
+) {
+  var column = ([-1, -1, 0, 0, 1, 1] + others.first_items(4)).map(level => middle + level * step)
+  column.push(middle + (if is_above { 10 } else { -10 }) * step + nudge)
+  var file = "face,a\n"
+  for face, digits in column { file.add("f{face},{digits}e{2 * Int(power)}\n") }
+
+  expect far_faces(study.read_faces(file)).map(far => far.face)
+    == List
+      .filled_by(column.size, face => Size(face))
+      .filter(face => is_far_by_counting(column[face], column))
+}
