@@ -181,7 +181,8 @@ that has a far-off value. With f04's jaw_mm typed as 11.1 in the example, and no
 A value is far off if it's more than 10 usual distances from its feature's middle. The middle is the
 median of the feature's values, and the usual distance is the median of the faces' distances from
 the middle, leaving out distances of 0. A median of an even count is the lower of the two middle
-numbers. Faces with a limit of 0 don't count.
+numbers. Faces with a limit of 0 don't count. Numbers of up to 15 digits are judged exactly as
+they're written.
 
 The value may be real, so the lists, the figures and the exit code are the same as with no warning.
 The rule can miss a small slip, such as 131 for 113, and can flag a real value of a skewed feature.
@@ -267,8 +268,8 @@ is given the same two. That they're the oldest and the youngest is only tested.
   can't differ only in case, and that a feature's name may be composed either way.
 - Which features are named as inseparable, against exact arithmetic, and on both sides of the
   tolerances for a refusal and for a warning.
-- Which values are far off, against exact arithmetic and on both sides of 10 usual distances. With
-  decimals, a value at exactly 10 may be flagged by mistake (see REVIEWS.md).
+- Which values are far off, against exact arithmetic and on both sides of 10 usual distances. That
+  includes decimals of up to 15 digits.
 - That 1000000 trials are allowed, and more are refused.
 - The printed standard errors, against the textbook's formulas applied to the saved lists.
 - That the printed efficiency is never above the true one, against trying every design of small

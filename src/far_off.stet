@@ -1,9 +1,11 @@
 // Finds values that are far from the rest of their feature's, as a typing slip or a code for a
 // missing value would be. They may be real, so they change only what's said, and never the design.
+import big { Integer }
 import ./study { Catalog }
+import ./written { Written }
 
 // A value is far off beyond this many usual distances from its feature's middle.
-const far_distances = 10.0
+const far_distances = 10
 
 // A face, by its position in the catalog, and the features in which it's far off, in column order.
 pub data FarFace { face: Size, features: List<Text> }
@@ -17,7 +19,7 @@ pub fn far_faces(catalog: Catalog) -> List<FarFace> {
 
   spreads = List.filled_by(catalog.features.size, feature => spread_of(catalog, feature))
   var found = List<FarFace>()
-  for at, face in catalog.faces {
+  for at in 0..catalog.faces.size {
     invariant found.map(far => far.face) == faces_far_off(catalog, at)
     invariant every far in found {
       far.face < at and far.features == features_far_off(catalog, far.face, catalog.features.size)
@@ -27,9 +29,7 @@ pub fn far_faces(catalog: Catalog) -> List<FarFace> {
     for feature, name in catalog.features {
       invariant features == features_far_off(catalog, at, feature)
 
-      if spreads[feature] is some(spread) and spread.is_far(face.values[feature]) {
-        features.push(name)
-      }
+      if spreads[feature] is some(spread) and spread.is_far(at) { features.push(name) }
     }
 
     if not features.is_empty() { found.push(FarFace { face: at, features }) }
@@ -54,33 +54,38 @@ spec fn is_far_off(catalog: Catalog, face: Int, feature: Int) -> Bool {
   0 <= face < catalog.faces.size
     and 0 <= feature < catalog.features.size
     and spread_of(catalog, feature) is some(spread)
-    and spread.is_far(catalog.faces[face].values[feature])
+    and spread.is_far(face)
 }
 
-type Spread { middle: F64, usual_distance: F64 }
+// Each face's distance from the middle, and the usual one, as exact counts of one small unit.
+type Spread { distances: List<Integer>, usual_distance: Integer }
 
 // Returns none if the feature is the same in every face.
 fn spread_of(catalog: Catalog, feature: Size) -> Spread? {
-  values = catalog.faces.map(face => face.values[feature])
+  numbers = catalog.faces.map(face => Written.of(face.values[feature]))
+  unit = try numbers.map(number => number.exponent).min()
+  values = numbers.map(number => number.in_units(unit))
   middle = try lower_median(values)
-  distances = values.map(value => (value - middle).abs()).filter(distance => distance > 0.0)
-  Spread { middle, usual_distance: try lower_median(distances) }
+  distances = values.map(value => value.sub(middle).abs())
+  usual_distance = try lower_median(distances.filter(distance => not distance.is_zero()))
+  Spread { distances, usual_distance }
 }
 
-fn lower_median(numbers: [F64]) -> F64? {
+fn lower_median(numbers: [Integer]) -> Integer? {
   claim (result is none) == numbers.is_empty()
 
   // Fewer than half are below it, and at least half are no more than it.
-  claim if result is some(median) and every number in numbers { not number.is_nan() } {
-    2 * numbers.count(number => number < median) < numbers.size
-      and 2 * numbers.count(number => number <= median) >= numbers.size
+  claim if result is some(median) {
+    2 * numbers.count(number => number.value() < median.value()) < numbers.size
+      and 2 * numbers.count(number => number.value() <= median.value()) >= numbers.size
   }
 
   if numbers.is_empty() { return none }
-  numbers.sorted_by(number => number)[(numbers.size - 1) / 2]
+  var sorted = copy numbers
+  sorted.sort_with((a, b) => a.compare(b) < 0)
+  sorted[(numbers.size - 1) / 2]
 }
 
-// Both sides are halved, or with huge values they could both overflow.
-fn Spread.is_far(self, value: F64) -> Bool {
-  (value / 2.0 - @middle / 2.0).abs() > far_distances / 2.0 * @usual_distance
+fn Spread.is_far(self, face: Size) -> Bool {
+  @distances[face].compare(@usual_distance.mul_int(far_distances)) > 0
 }

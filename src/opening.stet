@@ -3,6 +3,7 @@ import big { Integer }
 import ./design { Pair }
 import ./sessions { Trial, is_either_way, starts_session }
 import ./study { Catalog }
+import ./written { Written }
 
 // Why a study that has a design has none with an easy start.
 pub type Obstacle =
@@ -24,32 +25,22 @@ pub fn easiest_pair(catalog: Catalog, guesses: [F64]) -> Pair? {
   if oldest == youngest { none } else { Pair { left: oldest, right: youngest } }
 }
 
-// The number digits * 10^exponent.
-type Term { digits: Integer, exponent: Int }
-
-// Each face's sum of guess times value, as a count of one small unit. It's worked out in decimal,
-// as the files give the numbers, since floats would break a tie such as 0.1 + 0.2 with 0.3.
+// Each face's sum of guess times value, as a count of one small unit.
 fn apparent_ages(catalog: Catalog, guesses: [F64]) -> List<Integer> {
   sums = catalog.faces.map(face => {
-    List.filled_by(guesses.size, feature => product(guesses[feature], face.values[feature]))
+    List.filled_by(
+      guesses.size,
+      feature => Written.of(guesses[feature]).times(Written.of(face.values[feature])),
+    )
   })
 
   unit = sums.flat_map(terms => terms.map(term => term.exponent)).min()
     else panic("there's a face and a feature")
   sums.map(terms => {
     var age = Integer.from_int(0)
-    for term in terms {
-      age = age.add(term.digits.mul(Integer.from_int(10).pow(term.exponent - unit)))
-    }
-
+    for term in terms { age = age.add(term.in_units(unit)) }
     age
   })
-}
-
-fn product(a: F64, b: F64) -> Term {
-  (a_digits, a_exponent) = a.decimal_digits() else panic("only finite numbers are read")
-  (b_digits, b_exponent) = b.decimal_digits() else panic("only finite numbers are read")
-  Term { digits: Integer.from_int(a_digits).mul_int(b_digits), exponent: a_exponent + b_exponent }
 }
 
 // Rule 11 of NOTES.md, of trials in running order.
