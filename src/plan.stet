@@ -121,6 +121,7 @@ pub fn make_plan(catalog: Catalog, guesses: [F64], request: Request) -> Plan {
   model = Model.of(catalog, face_axes, guesses)
     else fail explain_failure(catalog, face_axes, guesses, limits, request)
   var design = find_design(model, catalog, limits, request)
+    else repeat_easy_session(model, catalog, guesses, limits, request)
     else fail explain_failure(catalog, face_axes, guesses, limits, request)
   if not has_sound_figures(design, model, catalog, guesses) {
     fail explain_failure(catalog, face_axes, guesses, limits, request)
@@ -188,8 +189,23 @@ fn find_design(
     return search.best_design(model, limits, budget, seed, openers)
   }
 
-  found = search.best_within_rules(model, limits, budget, rules, session_count, seed, openers)
-  if found is not none or session_count == 1 { return found }
+  search.best_within_rules(model, limits, budget, rules, session_count, seed, openers)
+    else repeat_session(model, catalog, limits, request, openers)
+}
+
+fn repeat_session(
+  model: Model,
+  catalog: Catalog,
+  limits: [Size],
+  request: Request,
+  openers: [Pair],
+) -> Design? {
+  claim if result is some(design) {
+    design.trials.size == request.budget and design.limits == limits
+  }
+
+  Request { budget, rules, session_count, seed, .. } = request
+  if rules.is_empty() or session_count == 1 { return none }
   for own_limits in limits_for_one_session(catalog, request) {
     repeated = search.best_by_repeating(
       model, own_limits, limits, budget, rules, session_count, seed, openers,
@@ -200,9 +216,23 @@ fn find_design(
   none
 }
 
+// An easy start is refused if there's no design without one. So a session that's found only with an
+// easy start has to count here too, with its opener as an ordinary trial.
+fn repeat_easy_session(
+  model: Model,
+  catalog: Catalog,
+  guesses: [F64],
+  limits: [Size],
+  request: Request,
+) -> Design? {
+  openers = List.filled(request.session_count, try opening.easiest_pair(catalog, guesses))
+  opened = try repeat_session(model, catalog, limits, request, openers)
+  Design.of(opened.trials, limits, 0)
+}
+
 // The limits under which to look for a session to repeat. Its share of each limit is the likeliest
-// to give one. The others are what a run for one session has, with and without --max-showings, so
-// that a session that such a run finds is never missed.
+// to give one. The others are what a run for one session has, with the same limits, with no
+// --max-showings or with no limits at all, so that a session that such a run finds is never missed.
 fn limits_for_one_session(catalog: Catalog, request: Request) -> List<List<Size>> {
   length = request.longest_session()
   choices = [
@@ -210,6 +240,7 @@ fn limits_for_one_session(catalog: Catalog, request: Request) -> List<List<Size>
       .map(limit => Size(limit / request.session_count)),
     catalog.limits(request.default_limit, length),
     catalog.limits(none, length),
+    List.filled(catalog.faces.size, length),
   ]
   Set.of(choices.map(limits => limits.map(limit => Size(min(limit, length))))).keys()
 }

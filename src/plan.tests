@@ -201,6 +201,6 @@ test "large guesses give the best design, though its errors are very unequal" {
 test "a session to repeat is sought within its share, and then as a run for one would seek it" {
   catalog = catalog_of(square, [1, 7])
   expect limits_for_one_session(catalog, request_for(10, 4))
-    == [[0, 3, 2, 2], [1, 5, 4, 4], [1, 5, 5, 5]]
+    == [[0, 3, 2, 2], [1, 5, 4, 4], [1, 5, 5, 5], [5, 5, 5, 5]]
   expect limits_for_one_session(catalog_of(square), request_for(10)) == [[5, 5, 5, 5]]
 }

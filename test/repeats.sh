@@ -41,3 +41,24 @@ for seed in $(seq 20); do
 done
 
 test $found -ge 15
+
+# One session is found here with an easy start and no limits, and each limit is twice what it uses.
+# With the limits, or without the easy start, the search misses it.
+cat > faces.csv <<FACES
+face,max_showings,x
+f0,12,1
+f1,12,0
+f2,12,1
+f3,12,0.1
+f4,12,0
+f5,12,0
+f6,14,1
+f7,10,0
+f8,12,2.2
+FACES
+cut -d, -f1,3 faces.csv > unlimited.csv
+printf 'feature,guess\nx,-31.68\n' > guesses.csv
+options="--seed 25 --unique-pairs --max-per-session 7 --gap 3 --out lists.csv"
+"$PROGRAM" unlimited.csv guesses.csv $options --trials 27 --easy-start > summary
+"$PROGRAM" faces.csv guesses.csv $options --trials 54 --sessions 2 --easy-start > summary
+"$PROGRAM" faces.csv guesses.csv $options --trials 54 --sessions 2 > summary
