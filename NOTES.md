@@ -1,12 +1,9 @@
 # Notes
 
 ## Open questions about the spec
-- If the guesses make every face look the same age, as when they're all 0, the tie rule for
-  `--easy-start` would pair the first face with itself. Rule 2 forbids that, and no pair would be
-  obvious, so there's no design. Would you rather get the first two faces?
-- If the oldest or the youngest face has a showing limit below the number of sessions, `--easy-start`
-  would break rule 3, so there's no design. In the example, f03's limit of 4 rules out 5 sessions.
-  Would you rather have the next face take its place?
+- With `--easy-start` and a gap of about a third of the faces or more, a session's pairs may fit in
+  hardly any other order, and then some lean strongly toward one half. I kept the design. Would you
+  rather be warned, or give up some efficiency for pairs that are easier to reorder?
 
 ## Rules that must always hold
 1. The lists hold exactly as many trials as I budgeted.
@@ -28,7 +25,8 @@
 
 ## Other rules
 - A value is far off if it's more than 10 usual distances from its feature's median, among the faces
-  that may be shown. It's only warned of, in the summary's last paragraph.
+  that may be shown. That's judged in decimal, so it's exact for numbers of up to 15 digits. It's
+  only warned of, in the summary's last paragraph.
 - A budget of more than 1000000 trials is a mistake in the input. There's no cap on faces.
 - A showing limit covers the whole study, a pair may be shown more than once, and every feature
   counts alike.
@@ -54,11 +52,13 @@
 - The opening pair is chosen among the faces that may be shown. Their ages are added up exactly, in
   decimal, so 0.1 + 0.2 ties with 0.3. That holds for numbers of up to 15 digits.
 - A study that's refused without `--easy-start` gets the same refusal with it. Any other refusal
-  names the flag.
+  names the flag. No other pair stands in for the opening pair if there's none, or if a limit rules
+  it out.
 - Sessions differ in length by at most one trial, with the longer ones first. With no session rule,
   they share each pair's repeats evenly. There can't be more sessions than trials.
 - The order in a session is random within the session rules, after any opener. So without `--gap` a
-  face may come twice in a row, and without `--unique-pairs` the opening pair may come again.
+  face may come twice in a row, and without `--unique-pairs` the opening pair may come again. No
+  pair or face leans toward either half, beyond chance and what an opener's gap forces.
 - At every point in the lists, each face has been on the left as often as on the right, give or take
   one. The model has no term for a preference for one side.
 - Two faces' names can't differ only in case or in Unicode composition. Two faces may have the same

@@ -97,7 +97,7 @@ keep your limits, any number of sessions of that length gets a design with the s
 may then have the same pairs, each in a random order. A very tight gap may allow only a few orders.
 
 With 300 faces and 3,000 trials in 50 sessions, all three rules take a few seconds. With 1000000
-trials they take minutes.
+trials they take minutes. A refusal can take a few times as long as a design.
 
 ## An easy start
 
@@ -153,6 +153,7 @@ Both files are CSV in UTF-8 (in Excel, "CSV UTF-8"). Names may be in Japanese.
 - **The guesses** have the columns `feature` and `guess`, and a row for every feature. A guess is
   how much one unit of the feature adds to the log odds that a face is called older. So 1.1 means
   that of two faces one unit apart, the higher is chosen 75% of the time. Write 0 if you have no idea.
+  Any other columns are ignored.
 
 If the faces can't tell some features apart, it names them and makes no design:
 
