@@ -97,7 +97,8 @@ keep your limits, any number of sessions of that length gets a design with the s
 may then have the same pairs, each in a random order. A very tight gap may allow only a few orders.
 
 With 300 faces and 3,000 trials in 50 sessions, all three rules take a few seconds. With 1000000
-trials they take minutes. A refusal can take a few times as long as a design.
+trials they take minutes. When the search fails, it tries several ways to find one session to
+repeat, so with hundreds of faces a refusal can take a minute or two.
 
 ## An easy start
 
@@ -131,8 +132,8 @@ and the session rules, and **the older face may be on either side.** The efficie
 against the same best design as without the flag, so it shows what the easy start costs.
 
 With `--gap`, the two opening faces can't come again at once, so they lean toward a session's second
-half, and the others slightly toward its first. If the gap is about a third of the number of faces or
-more, other pairs may lean strongly too.
+half, and the others slightly toward its first. If the gap is about a third of the number of faces
+or more, other pairs may lean strongly too.
 
 A study that's refused without the flag gets the same refusal with it. To tell, it searches without
 the flag first, so a run takes about twice as long. There's also no design, and the message names
@@ -201,8 +202,8 @@ information matrix, and the search exchanges pairs to raise that matrix's determ
   budget, limits and session rules, with no easy start. At 98%, the best would be worth at most
   about 2% more trials. It's a lower bound.
 
-**The efficiency can be far too low,** even for the best design, in these cases. Compare the standard
-errors instead.
+**The efficiency can be far too low,** even for the best design, in these cases. Compare the
+standard errors instead.
 
 - There are hardly more trials than features.
 - A handful of showings has to measure several features. That's when only a few faces with limits
