@@ -43,7 +43,7 @@ fn apparent_ages(catalog: Catalog, guesses: [F64]) -> List<Integer> {
   })
 }
 
-// Rule 11 of NOTES.md, of trials in running order.
+// Rule 10 of NOTES.md, of trials in running order.
 pub spec fn is_opener(pair: Pair, trials: [Trial], session_count: Int) -> Bool {
   (every at, trial in trials {
     if starts_session(trials, at) { is_either_way(trial.pair, pair) }

@@ -28,7 +28,7 @@ spec fn showings(rows: [List<List<u8>>], name: [u8]) -> Int {
   rows.count(row => row.get(2) == name or row.get(3) == name)
 }
 
-// Rule 10 of NOTES.md, likewise. A row is a session, a trial's number and two names.
+// Rule 9 of NOTES.md, likewise. A row is a session, a trial's number and two names.
 pub spec fn keeps_session_rules(file: [u8], catalog: Catalog, rules: SessionRules) -> Bool {
   rows = rows_of(file)
   rows.size >= 1
@@ -79,7 +79,7 @@ spec fn keeps_gap(rows: [List<List<u8>>], gap: Int) -> Bool {
   }
 }
 
-// Rule 11 of NOTES.md, likewise. Each session has a trial 1, and every trial 1 shows the two names.
+// Rule 10 of NOTES.md, likewise. Each session has a trial 1, and every trial 1 shows the two names.
 pub spec fn opens_with(file: [u8], catalog: Catalog, pair: Pair, session_count: Int) -> Bool {
   rows = rows_of(file)
   rows.size >= 1

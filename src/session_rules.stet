@@ -109,7 +109,7 @@ pub fn SessionRules.allowance(
   allowance
 }
 
-// Rule 10 of NOTES.md, of trials in running order.
+// Rule 9 of NOTES.md, of trials in running order.
 pub spec fn SessionRules.hold_for(self, trials: [Trial]) -> Bool {
   (if @unique_pairs { are_pairs_unique(trials) })
     and (if @max_per_session is some(most) { is_no_face_over(trials, most) })
