@@ -46,7 +46,8 @@ test "a study of a real size is shown to be near the best, however tight its lim
 }
 
 test "with high limits, it's just under the true efficiency of a poor design" {
-  // The best design shows the gap of 4 all 300 times that it can, and the gap of 1 for the rest.
+  // The best design shows the difference of 4 all 300 times that it can, and that of 1 for the
+  // rest.
   sample = Sample { rows: [[0.0], [1.0], [4.0]], guesses: [0.0] }
   best = (300.0 * 16.0 + 700.0) / 4.0
   var rng = random.new(1)
@@ -87,7 +88,7 @@ test "never exceeds the true efficiency under session rules" (
 }
 
 test "with unique pairs, it's just under the true efficiency of a poor design" {
-  // Each of 100 sessions is best with the gaps of 7, 6 and 4.
+  // Each of 100 sessions is best with the differences of 7, 6 and 4.
   sample = Sample { rows: [[0.0], [1.0], [3.0], [7.0]], guesses: [0.0] }
   best = 100.0 * (49.0 + 36.0 + 16.0) / 4.0
   var rng = random.new(1)
@@ -97,8 +98,8 @@ test "with unique pairs, it's just under the true efficiency of a poor design" {
   expect 0.999 * efficiency < bound <= efficiency
 }
 
-// With a gap of 2, four trials can show only two faces twice. So the best are the gaps of 21 twice,
-// 14 and 4, and not 21 and 14 twice each.
+// With a gap of 2, four trials can show only two faces twice. So the best are the differences of
+// 21 twice, 14 and 4, and not 21 and 14 twice each.
 test "it allows for a gap that lets only some faces reach their limit" {
   sample = Sample { rows: [[0.0], [1.0], [5.0], [9.0], [15.0], [21.0]], guesses: [0.0] }
   (limits, rules) = (List.filled(6, Size(4)), SessionRules { gap: 2 })

@@ -6,7 +6,7 @@ import io
 import printf
 import ./plan { Count, Request }
 import ./report
-import ./rules
+import ./saved_file
 import ./session_rules { Gap, PerSession, SessionRules }
 import ./study { Catalog, Mistake }
 
@@ -45,11 +45,11 @@ claim before io.save(_, file, _) {
     any plan.make_plan(catalog, guesses, request) returned made {
       is_study_given(options, catalog, guesses)
         and is_request_given(options, request)
-        and rules.lists_trials(file, catalog, made.trials)
-        and rules.keeps_rules(file, catalog, options.trials, options.max_showings)
-        and rules.keeps_session_rules(file, catalog, request.rules)
+        and saved_file.lists_trials(file, catalog, made.trials)
+        and saved_file.keeps_design_rules(file, catalog, options.trials, options.max_showings)
+        and saved_file.keeps_session_rules(file, catalog, request.rules)
         and if options.easy_start {
-          made.opener is some(pair) and rules.opens_with(file, catalog, pair, options.sessions)
+          made.opener is some(pair) and saved_file.opens_with(file, catalog, pair, options.sessions)
         }
     }
   }
@@ -153,9 +153,11 @@ fn run(options: Options) {
   // Excel marks its UTF-8 files, and needs the same mark to read Japanese names back.
   has_mark = faces_file.starts_with(report.byte_order_mark)
   lists = report.session_lists(catalog, chosen.trials, has_mark)
-  proof rules.rules_carry_over(lists, catalog, chosen.trials, options.max_showings)
-  proof rules.session_rules_carry_over(lists, catalog, chosen.trials, request.rules)
-  proof rules.opener_carries_over(lists, catalog, chosen.trials, chosen.opener, options.sessions)
+  proof saved_file.design_rules_carry_over(lists, catalog, chosen.trials, options.max_showings)
+  proof saved_file.session_rules_carry_over(lists, catalog, chosen.trials, request.rules)
+  proof saved_file.opener_carries_over(
+    lists, catalog, chosen.trials, chosen.opener, options.sessions,
+  )
   {
     io.save(options.out.path(), lists)
     io.with_stdout(add => add(report.summary(catalog, guesses, request, chosen)))

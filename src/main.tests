@@ -645,7 +645,7 @@ fn saved_sessions() -> List<List<Pair>> {
   sessions
 }
 
-test "the saved lists keep the session rules, and all that they kept before" (
+test "the saved lists keep the session rules, the limits and balanced sides" (
   small: SmallRules,
   few: [Limit; 12],
   seed: u16,
@@ -842,7 +842,7 @@ fn printed_percent(options: Str) -> F64 {
   last_number(design(options).stdout.lines()[5].trim_suffix("%"))
 }
 
-test "the example is reported as 97% or better under each of the ticket's rules" with scenarios {
+test "the example is reported as 97% or better under typical session rules" with scenarios {
   set_time_limit(120s)
   options = each(
     "--trials 120 --sessions 4 --unique-pairs --max-per-session 4 --gap 2",
@@ -1072,7 +1072,7 @@ fn oldest_and_youngest(sample: Sample) -> Pair {
 
 type Roomy = Int where 3 <= it <= 5
 
-test "the pair that's named opens every saved session, and the lists keep all that they kept before" (
+test "the pair that's named opens every saved session, within the rules and the limits" (
   small: SmallRules,
   few: [Roomy; 12],
   seed: u16,

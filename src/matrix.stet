@@ -15,8 +15,8 @@ pub inline fn add_scaled(edit target: [F64], factor: F64, source: [F64]) {
 pub inline fn squared_distance(a: [F64], b: [F64]) -> F64 {
   var total = 0.0
   for at, value in a {
-    gap = value - b[at]
-    total += gap * gap
+    difference = value - b[at]
+    total += difference * difference
   }
 
   total

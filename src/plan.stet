@@ -46,9 +46,9 @@ pub type Refusal =
 // The bound on the efficiency allows for ten times this, and the errors are printed to four digits.
 const most_rounding_error = 1e-6
 
-// Values of this many times a feature's usual gap use up most of the digits that there are to
-// spare.
-const most_gaps = 1e7
+// Values of this many times a feature's small difference use up most of the digits that there are
+// to spare.
+const most_scale_ratio = 1e7
 
 pub fn make_plan(catalog: Catalog, guesses: [F64], request: Request) -> Plan {
   claim if succeeds { result.trials.size == request.budget }
@@ -286,8 +286,8 @@ fn explain_failure(
   }
 
   for at, feature in catalog.features {
-    gap = catalog.usual_gap(at) else panic("a feature that has an axis varies")
-    if face_axes.scales[at] > most_gaps * gap { return :lost_to_rounding(feature) }
+    difference = catalog.small_difference(at) else panic("a feature that has an axis varies")
+    if face_axes.scales[at] > most_scale_ratio * difference { return :lost_to_rounding(feature) }
   }
 
   zeros = List.filled(catalog.features.size, 0.0)

@@ -6,7 +6,7 @@ import ./axes { Tangle }
 import ./far_off { FarFace }
 import ./opening { Obstacle }
 import ./plan { Plan, Refusal, Request }
-import ./rules
+import ./saved_file
 import ./session_rules { Rule, SessionRules }
 import ./sessions { Trial, times_shown }
 import ./study { Catalog }
@@ -14,7 +14,7 @@ import ./study { Catalog }
 pub const byte_order_mark = "\u{feff}"
 
 pub fn session_lists(catalog: Catalog, trials: [Trial], has_mark: Bool) -> Text {
-  claim rules.lists_trials(result, catalog, trials)
+  claim saved_file.lists_trials(result, catalog, trials)
 
   // The names have to stay exactly as they are, since the experiment finds its pictures by them.
   var writer = csv.Writer.for_programs(',', line_ending: :lf), number = 0
@@ -27,10 +27,13 @@ pub fn session_lists(catalog: Catalog, trials: [Trial], has_mark: Bool) -> Text 
     invariant csv.is_written_table(writer.pending_text(), table, ',', false)
     invariant table.size == at + 1 and table[0] == header
     invariant every row in table { row.size == 4 }
-    invariant every done in 0..at { rules.is_row_for(table[done + 1], catalog, trials[done]) }
+    invariant every done in 0..at {
+      saved_file.is_row_for(table[done + 1], catalog, trials[done])
+    }
+
     invariant if at > 0 { number >= 1 }
     invariant every done in 0..at {
-      rules.is_trial_1(table[done + 1]) == sessions.starts_session(trials, done)
+      saved_file.is_trial_1(table[done + 1]) == sessions.starts_session(trials, done)
     }
 
     number = if at > 0 and trials[at - 1].session == trial.session { number + 1 } else { 1 }

@@ -49,10 +49,12 @@ fn Sample.information(self, trials: [Pair]) -> List<List<F64>> {
   size = @guesses.size
   var matrix = List.filled(size, List.filled(size, 0.0))
   for pair in trials {
-    gaps = List.filled_by(size, at => @rows[pair.left][at] - @rows[pair.right][at])
-    p = 1.0 / (1.0 + (-List.filled_by(size, at => gaps[at] * @guesses[at]).sum()).exp())
+    differences = List.filled_by(size, at => @rows[pair.left][at] - @rows[pair.right][at])
+    p = 1.0 / (1.0 + (-List.filled_by(size, at => differences[at] * @guesses[at]).sum()).exp())
     for i in 0..size {
-      for j in 0..size { matrix[i][j] += p * (1.0 - p) * gaps[i] * gaps[j] }
+      for j in 0..size {
+        matrix[i][j] += p * (1.0 - p) * differences[i] * differences[j]
+      }
     }
   }
 
@@ -119,7 +121,7 @@ fn Sample.best_completion(
   best
 }
 
-// Whether one session keeps the rules, in the ticket's own words.
+// Whether one session keeps the rules, as README.md words them.
 pub fn is_fair_session(pairs: [Pair], rules: SessionRules) -> Bool {
   for at, pair in pairs {
     for earlier, other in pairs[..at] {

@@ -4,8 +4,8 @@ fn trials_for(sample: Sample, limits: [Size], budget: Size) -> List<Pair> {
   (best_design(sample.model(), limits, budget, 1) else panic("a design exists")).trials
 }
 
-test "with one feature, it picks the gap that theory says is best" {
-  // p (1 - p) d² is highest where the log odds are 2.399, and not at the widest gap.
+test "with one feature, it picks the difference that theory says is best" {
+  // p (1 - p) d² is highest where the log odds are 2.399, and not at the largest difference.
   sample = Sample { rows: [[0.0], [0.5], [2.9], [4.0], [12.0]], guesses: [1.0] }
   trials = trials_for(sample, List.filled(5, 10), 10)
   expect trials.all(pair => pair.unordered() == Pair { left: 1, right: 2 })

@@ -35,7 +35,7 @@ pub data Overrun { rule: Rule, longest: i128 }
 
 // The first rule that no session of this length can keep, whichever of the faces it shows.
 pub fn SessionRules.overrun(self, face_count: Size, length: Size) -> Overrun? {
-  // The ticket's three conditions, in its order.
+  // The three limits on a session's length that README.md gives, in its order.
   spec too_few_pairs = @unique_pairs and 2 * length > face_count * (face_count - 1)
   spec too_few_showings = @max_per_session is some(cap) and 2 * length > face_count * cap
   spec too_few_faces = @gap > 0 and face_count < 2 * min(length, @gap + 1)

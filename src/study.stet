@@ -34,13 +34,17 @@ pub fn Catalog.limits(self, default_limit: Size?, budget: Size) -> List<Size> {
   @faces.map(face => face.limit else default_limit else budget)
 }
 
-// A small but usual distance from a feature's median, which a few stray values don't move. Returns
-// none if the feature is the same in every face.
-pub fn Catalog.usual_gap(self, feature: Size) -> F64? {
+// About the smallest difference in a feature that matters, to compare with its rounding. It's the
+// lower quartile of the nonzero differences from the median, so a few stray values don't move it.
+// Returns none if the feature is the same in every face.
+pub fn Catalog.small_difference(self, feature: Size) -> F64? {
   values = @faces.map(face => face.values[feature]).sorted_by(value => value)
-  value = values[values.size / 2]
-  gaps = values.map(other => (other - value).abs()).filter(gap => gap > 0.0).sorted_by(gap => gap)
-  gaps.get(gaps.size / 4)
+  median = values[values.size / 2]
+  differences = values
+    .map(value => (value - median).abs())
+    .filter(difference => difference > 0.0)
+    .sorted_by(difference => difference)
+  differences.get(differences.size / 4)
 }
 
 // Reads a table with a row for each face. Every column but its name and its limit is a feature.

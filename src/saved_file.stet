@@ -15,7 +15,12 @@ spec fn rows_of(file: [u8]) -> List<List<List<u8>>> {
 }
 
 // Rules 1 to 3 of NOTES.md. They go by the names in the file, and know nothing of a plan.
-pub spec fn keeps_rules(file: [u8], catalog: Catalog, budget: Int, default_limit: Count?) -> Bool {
+pub spec fn keeps_design_rules(
+  file: [u8],
+  catalog: Catalog,
+  budget: Int,
+  default_limit: Count?,
+) -> Bool {
   rows = rows_of(file)
   rows.size == 1 + budget
     and every row in rows[1..] { row.size == 4 and row[2] != row[3] }
@@ -120,7 +125,7 @@ pub spec fn is_row_for(row: [List<u8>], catalog: Catalog, trial: Trial) -> Bool 
 }
 
 // A file that lists a plan's trials keeps the rules if the plan does.
-pub proof fn rules_carry_over(
+pub proof fn design_rules_carry_over(
   file: [u8],
   catalog: Catalog,
   trials: [Trial],
@@ -132,7 +137,7 @@ pub proof fn rules_carry_over(
     if (face.limit else default_limit) is some(limit) { times_shown(trials, at) <= limit }
   }
 
-  claim keeps_rules(file, catalog, trials.size, default_limit)
+  claim keeps_design_rules(file, catalog, trials.size, default_limit)
 
   rows = rows_of(file)[1..]
   prove every at, face in catalog.faces {
