@@ -36,6 +36,15 @@ pub type Design {
   claim every face in 0..@limits.size { @shown[face] == showings(@trials, face) }
   claim every face in 0..@limits.size { @shown[face] <= @limits[face] }
 
+// It has just this many trials, and these are the limits that it keeps.
+pub spec fn Design.fills(self, budget: Int, limits: [Size]) -> Bool {
+  @trials.size == budget and @limits == limits
+}
+
+pub spec fn same_budget_and_limits(a: Design, b: Design) -> Bool {
+  a.fills(b.trials.size, b.limits)
+}
+
 // The most trials that these limits allow. Each takes two showings, and at least one of those is of
 // a face other than the one with the highest limit.
 pub fn most_trials(limits: [Size]) -> i128 {
@@ -46,7 +55,7 @@ pub fn most_trials(limits: [Size]) -> i128 {
 // Returns an arbitrary design, which shows the faces about equally often.
 pub fn Design.random(limits: [Size], budget: Size, edit rng: random.Rng) -> Design {
   proved require budget <= most_trials(limits)
-  claim result.trials.size == budget and result.limits == limits
+  claim result.fills(budget, limits)
   claim never panics
 
   // A face's showings are next to each other, and there are at most `budget` of them. So two that
@@ -80,7 +89,7 @@ pub fn Design.opened_by(
     pair.left != pair.right and pair.left < limits.size and pair.right < limits.size
   }
 
-  claim if result is some(design) { design.trials.size == budget and design.limits == limits }
+  claim if result is some(design) { design.fills(budget, limits) }
   claim if openers.is_empty() and budget <= most_trials(limits) { result is not none }
   claim never panics
 
@@ -212,7 +221,7 @@ pub fn Design.free_trial(self, nth: Size) -> Size { @opener_count + nth % @free_
 
 // Makes the exchange if it's allowed.
 pub fn Design.exchange(edit self, exchange: Exchange) {
-  claim @trials.size == old @trials.size and @limits == old @limits
+  claim same_budget_and_limits(self, old self)
 
   if not @allows(exchange) { return }
   match exchange {
@@ -242,8 +251,7 @@ pub fn Design.raise_limits(edit self, limits: [Size]) {
 
 // Puts each pair's repeats next to each other, after the openers.
 pub fn Design.sort(edit self) {
-  claim @limits == old @limits
-  claim @trials.size == old @trials.size and is_permutation(@trials, old @trials)
+  claim same_budget_and_limits(self, old self) and is_permutation(@trials, old @trials)
 
   @trials[@opener_count..].sort_by(pair => (pair.unordered().left, pair.unordered().right))
 }

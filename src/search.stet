@@ -2,7 +2,7 @@
 // The result depends only on the arguments, and not on the clock or the number of cores.
 import parallel
 import random
-import ./design { Design, Exchange, Pair, Side, traded }
+import ./design { Design, Exchange, Pair, Side, same_budget_and_limits, traded }
 import ./matrix { Symmetric }
 import ./model { Model, View }
 import ./session_rules { SessionRules }
@@ -28,7 +28,7 @@ pub fn best_design(
   seed: Int,
   openers: [Pair] = [],
 ) -> Design? {
-  claim if result is some(best) { best.trials.size == budget and best.limits == limits }
+  claim if result is some(best) { best.fills(budget, limits) }
 
   climbs = parallel.filled_by(start_count(limits.size, budget), start => {
     var rng = random.stream(seed, start)
@@ -52,10 +52,7 @@ fn ridge_for(design: Design, model: Model) -> F64 {
 type Climb { design: Design, standing: Standing }
 
 fn climb_from(take start: Design, model: Model, edit rng: random.Rng) -> Climb? {
-  claim if result is some(climb) {
-    climb.design.trials.size == (old start).trials.size
-      and climb.design.limits == (old start).limits
-  }
+  claim if result is some(climb) { same_budget_and_limits(climb.design, old start) }
 
   var design = start
   if model.information(design.trials).cholesky() is none {
@@ -68,7 +65,7 @@ fn climb_from(take start: Design, model: Model, edit rng: random.Rng) -> Climb? 
 
 // Makes passes over the trials until one gains too little. `ridge` is added to the diagonal.
 fn climb(edit design: Design, model: Model, ridge: F64, edit rng: random.Rng) -> Standing? {
-  claim design.trials.size == old design.trials.size and design.limits == old design.limits
+  claim same_budget_and_limits(design, old design)
 
   var previous = -F64.infinity()
   loop {
@@ -87,7 +84,7 @@ fn improve_each_trial(
   model: Model,
   edit rng: random.Rng,
 ) {
-  claim design.trials.size == old design.trials.size and design.limits == old design.limits
+  claim same_budget_and_limits(design, old design)
 
   shortlist = best_partners(design, standing.view, model)
 

@@ -40,7 +40,7 @@ pub fn best_within_rules(
   seed: Int,
   openers: [Pair] = [],
 ) -> Design? {
-  claim if result is some(best) { best.trials.size == budget and best.limits == limits }
+  claim if result is some(best) { best.fills(budget, limits) }
 
   climbs = climbs_within_rules(model, limits, budget, rules, session_count, seed, openers)
   best = try climbs.max_by(climb => climb.standing.log_determinant)
@@ -60,7 +60,7 @@ pub fn best_by_repeating(
   seed: Int,
   openers: [Pair] = [],
 ) -> Design? {
-  claim if result is some(best) { best.trials.size == budget and best.limits == limits }
+  claim if result is some(best) { best.fills(budget, limits) }
 
   (length, opener) = (budget.ceil_div(session_count), openers.first_items(1))
   shares = limits.map(limit => Size(limit / session_count))
@@ -95,9 +95,7 @@ fn climbs_within_rules(
   seed: Int,
   openers: [Pair],
 ) -> List<Climb> {
-  claim every climb in result {
-    climb.design.trials.size == budget and climb.design.limits == limits
-  }
+  claim every climb in result { climb.design.fills(budget, limits) }
 
   tight = rules.tighten(limits, budget, session_count)
   var is_two_way = rules.has(:gap) and not openers.is_empty()
@@ -118,9 +116,7 @@ fn climbs_within_rules(
     })
 
     prove every climb in climbs {
-      if climb is some(done) {
-        done.design.trials.size == budget and done.design.limits == limits
-      }
+      if climb is some(done) { done.design.fills(budget, limits) }
     }
 
     found = climbs.filter_map(climb => climb)
@@ -129,18 +125,13 @@ fn climbs_within_rules(
   }
 }
 
-// The same budget and the same limits.
-spec fn has_same_bounds(a: Design, b: Design) -> Bool {
-  a.trials.size == b.trials.size and a.limits == b.limits
-}
-
 fn fit_to_rules(
   take dealt: Timetable,
   model: Model,
   is_wild: Bool,
   edit rng: random.Rng,
 ) -> Climb? {
-  claim if result is some(climb) { has_same_bounds(climb.design, (old dealt).design) }
+  claim if result is some(climb) { same_budget_and_limits(climb.design, (old dealt).design) }
 
   var timetable = dealt
   ridge = ridge_for(timetable.design, model)
@@ -163,7 +154,7 @@ fn climb_within(
   ridge: F64,
   edit rng: random.Rng,
 ) -> Standing? {
-  claim has_same_bounds(timetable.design, old timetable.design)
+  claim same_budget_and_limits(timetable.design, old timetable.design)
 
   free_count = timetable.design.free_count()
   var previous = -F64.infinity(), idle_passes = 0, visits = 0
@@ -218,7 +209,7 @@ fn place_all(
   ridge: F64,
   edit rng: random.Rng,
 ) -> Set<Size>? {
-  claim has_same_bounds(timetable.design, old timetable.design)
+  claim same_budget_and_limits(timetable.design, old timetable.design)
 
   var standing = try Standing.of(model, model.information(timetable.design.trials, ridge))
   var clashing = Set<Size>()
@@ -257,7 +248,7 @@ fn refit(
   breadth: Size,
   edit rng: random.Rng,
 ) -> Bool {
-  claim has_same_bounds(timetable.design, old timetable.design)
+  claim same_budget_and_limits(timetable.design, old timetable.design)
 
   is_open = timetable.open_faces(at)
   later = later_trials(timetable, at, breadth, edit rng)
@@ -317,7 +308,7 @@ fn best_fit(
   scope: Scope,
   edit rng: random.Rng,
 ) -> Exchange? {
-  claim has_same_bounds(timetable.design, old timetable.design)
+  claim same_budget_and_limits(timetable.design, old timetable.design)
 
   current = timetable.design.trials[at]
   current_worth = model.worth(view, current)
@@ -354,7 +345,7 @@ fn best_fit(
 // Makes random exchanges around the clashes, whatever information that costs, until there are none.
 // Every clash has one of its trials among the suspects.
 fn mend(edit timetable: Timetable, take suspects: Set<Size>, edit rng: random.Rng) -> Bool {
-  claim has_same_bounds(timetable.design, old timetable.design)
+  claim same_budget_and_limits(timetable.design, old timetable.design)
 
   face_count = timetable.design.limits.size
   var waiting = suspects.keys(), fewest = suspects.size, idle_steps = 0
@@ -391,7 +382,7 @@ fn mend(edit timetable: Timetable, take suspects: Set<Size>, edit rng: random.Rn
 // Wanders off within the rules, since placing the trials steers even a random start to a few
 // designs.
 fn scramble(edit timetable: Timetable, edit rng: random.Rng) {
-  claim has_same_bounds(timetable.design, old timetable.design)
+  claim same_budget_and_limits(timetable.design, old timetable.design)
 
   trial_count = timetable.design.trials.size
   for step in 0..20 * trial_count {

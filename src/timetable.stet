@@ -1,7 +1,7 @@
 // A design whose trials have their places in the sessions, and the clashes with the session rules
 // that this brings. With s sessions, trial `at` is in session `at % s`, and `at + s` runs next.
 import random
-import ./design { Design, Exchange, Pair, Side, traded }
+import ./design { Design, Exchange, Pair, Side, same_budget_and_limits, traded }
 import ./session_rules { SessionRules }
 
 pub type Timetable {
@@ -13,9 +13,7 @@ pub type Timetable {
   shown: Map<(Size, Size), Size>,  // The placed trials, by session and face.
   met: Map<(Size, Pair), Size>,    // The placed trials, by session and pair.
 }
-  claim every method {
-    @design.trials.size == old @design.trials.size and @design.limits == old @design.limits
-  }
+  claim every method { same_budget_and_limits(@design, old @design) }
 
 // Takes the trials in the order that they have. None is placed yet.
 pub fn Timetable.of(take design: Design, rules: SessionRules, session_count: Size) -> Timetable {
@@ -33,8 +31,7 @@ pub fn Timetable.deal(
   edit rng: random.Rng,
   is_two_way: Bool = false,
 ) -> Timetable {
-  claim result.design.trials.size == (old design).trials.size
-  claim result.design.limits == (old design).limits
+  claim same_budget_and_limits(result.design, old design)
 
   design.sort()
   for at in design.opener_count..design.trials.size {
