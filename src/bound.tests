@@ -1,12 +1,12 @@
 import random
 import ./design { most_trials }
 import ./samples { Sample, SmallRules }
-import ./search
+import ./search { Goal }
 
 type Limit = Int where 1 <= it <= 5
 
 fn searched(model: Model, limits: [Size], budget: Size) -> Design {
-  search.best_design(model, limits, budget, 1) else panic("a design exists")
+  search.best_design(model, Goal { budget, limits, seed: 1 }) else panic("a design exists")
 }
 
 test "never exceeds the true efficiency, of a good design or a poor one" (

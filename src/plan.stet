@@ -6,7 +6,7 @@ import ./design { Design, Pair, most_trials, no_design_is_longer }
 import ./matrix { Cholesky }
 import ./model { Model }
 import ./opening { Obstacle }
-import ./search
+import ./search { Goal }
 import ./session_rules { Overrun, SessionRules }
 import ./sessions { Trial, times_shown }
 import ./study { Catalog }
@@ -24,6 +24,17 @@ pub data Request {
 }
 
 pub fn Request.longest_session(self) -> Size { @budget.ceil_div(@session_count) }
+
+fn Request.goal(self, catalog: Catalog, opener: Pair? = none) -> Goal {
+  Goal {
+    budget: @budget,
+    limits: catalog.limits(@default_limit, @budget),
+    session_count: @session_count,
+    rules: @rules,
+    opener,
+    seed: @seed,
+  }
+}
 
 pub data Plan {
   trials: List<Trial>,
@@ -119,20 +130,20 @@ pub fn make_plan(catalog: Catalog, guesses: [F64], request: Request) -> Plan {
   }
 
   model = Model.of(catalog, face_axes, guesses)
-    else fail explain_failure(catalog, face_axes, guesses, limits, request)
-  var design = find_design(model, catalog, limits, request)
-    else repeat_easy_session(model, catalog, guesses, limits, request)
-    else fail explain_failure(catalog, face_axes, guesses, limits, request)
+    else fail explain_failure(catalog, face_axes, guesses, request)
+  var design = find_design(model, catalog, request)
+    else repeat_easy_session(model, catalog, guesses, request)
+    else fail explain_failure(catalog, face_axes, guesses, request)
   if not has_sound_figures(design, model, catalog, guesses) {
-    fail explain_failure(catalog, face_axes, guesses, limits, request)
+    fail explain_failure(catalog, face_axes, guesses, request)
   }
 
   // There's a design without an easy start, so that's to blame for any refusal from here on.
   var opener: Pair? = none
   if request.easy_start {
     pair = choose_opener(catalog, guesses, limits, request)
-    design = find_design(model, catalog, limits, request, List.filled(request.session_count, pair))
-      else fail Refusal.no_easy_start(:search_failed)
+    design =
+      find_design(model, catalog, request, pair) else fail Refusal.no_easy_start(:search_failed)
     if not has_sound_figures(design, model, catalog, guesses) {
       fail Refusal.no_easy_start(:search_failed)
     }
@@ -173,43 +184,16 @@ fn choose_opener(catalog: Catalog, guesses: [F64], limits: [Size], request: Requ
   pair
 }
 
-fn find_design(
-  model: Model,
-  catalog: Catalog,
-  limits: [Size],
-  request: Request,
-  openers: [Pair] = [],
-) -> Design? {
-  claim if result is some(design) {
-    design.trials.size == request.budget and design.limits == limits
-  }
-
-  Request { budget, rules, session_count, seed, .. } = request
-  if rules.is_empty() {
-    return search.best_design(model, limits, budget, seed, openers)
-  }
-
-  search.best_within_rules(model, limits, budget, rules, session_count, seed, openers)
-    else repeat_session(model, catalog, limits, request, openers)
+fn find_design(model: Model, catalog: Catalog, request: Request, opener: Pair? = none) -> Design? {
+  goal = request.goal(catalog, opener)
+  if goal.rules.is_empty() { return search.best_design(model, goal) }
+  search.best_within_rules(model, goal) else repeat_session(model, catalog, request, opener)
 }
 
-fn repeat_session(
-  model: Model,
-  catalog: Catalog,
-  limits: [Size],
-  request: Request,
-  openers: [Pair],
-) -> Design? {
-  claim if result is some(design) {
-    design.trials.size == request.budget and design.limits == limits
-  }
-
-  Request { budget, rules, session_count, seed, .. } = request
-  if rules.is_empty() or session_count == 1 { return none }
+fn repeat_session(model: Model, catalog: Catalog, request: Request, opener: Pair?) -> Design? {
+  if request.rules.is_empty() or request.session_count == 1 { return none }
   for own_limits in limits_for_one_session(catalog, request) {
-    repeated = search.best_by_repeating(
-      model, own_limits, limits, budget, rules, session_count, seed, openers,
-    )
+    repeated = search.best_by_repeating(model, request.goal(catalog, opener), own_limits)
     if repeated is not none { return repeated }
   }
 
@@ -222,12 +206,10 @@ fn repeat_easy_session(
   model: Model,
   catalog: Catalog,
   guesses: [F64],
-  limits: [Size],
   request: Request,
 ) -> Design? {
-  openers = List.filled(request.session_count, try opening.easiest_pair(catalog, guesses))
-  opened = try repeat_session(model, catalog, limits, request, openers)
-  Design.of(opened.trials, limits, 0)
+  opened = try repeat_session(model, catalog, request, try opening.easiest_pair(catalog, guesses))
+  Design.of(opened.trials, opened.limits, 0)
 }
 
 // The limits under which to look for a session to repeat. Its share of each limit is the likeliest
@@ -271,16 +253,10 @@ fn badly_rounded(catalog: Catalog, errors: [F64]) -> Text? {
 // Says why there's no design with sound figures. The session rules are at fault if there's one
 // without them. Otherwise, unless a feature's values are out of all proportion, the same goes for
 // the guesses.
-fn explain_failure(
-  catalog: Catalog,
-  face_axes: Axes,
-  guesses: [F64],
-  limits: [Size],
-  request: Request,
-) -> Refusal {
+fn explain_failure(catalog: Catalog, face_axes: Axes, guesses: [F64], request: Request) -> Refusal {
   if not request.rules.is_empty()
       and Model.of(catalog, face_axes, guesses) is some(guessed)
-      and search.best_design(guessed, limits, request.budget, request.seed) is some(free)
+      and find_design(guessed, catalog, Request { ..request, rules: SessionRules {} }) is some(free)
       and has_sound_figures(free, guessed, catalog, guesses) {
     return :search_failed
   }
@@ -292,7 +268,7 @@ fn explain_failure(
 
   zeros = List.filled(catalog.features.size, 0.0)
   model = Model.of(catalog, face_axes, zeros) else panic("with guesses of 0, every pair counts")
-  design = find_design(model, catalog, limits, request) else return :search_failed
+  design = find_design(model, catalog, request) else return :search_failed
   errors = model.rounding_errors(catalog, zeros, factored(model, design), request.budget)
   if badly_rounded(catalog, errors) is some(feature) {
     :lost_to_rounding(feature)

@@ -1,7 +1,8 @@
 import ./samples { Sample, SmallRules, is_fair_session }
 
 fn trials_for(sample: Sample, limits: [Size], budget: Size) -> List<Pair> {
-  (best_design(sample.model(), limits, budget, 1) else panic("a design exists")).trials
+  goal = Goal { budget, limits, seed: 1 }
+  (best_design(sample.model(), goal) else panic("a design exists")).trials
 }
 
 test "with one feature, it picks the difference that theory says is best" {
@@ -25,8 +26,10 @@ test "finds the best of all designs that begin with the openers, in small studie
   limits =
     each([5, 5, 5, 5, 5, 5], [2, 2, 2, 2, 1, 1], [3, 2, 2, 1, 2, 2]).map(limit => Size(limit))
   sample = Sample.random(6, 1 + seed % 3, seed)
-  openers = List.filled(opener_count, Pair { left: 1, right: 0 })
-  design = best_design(sample.model(), limits, 5, 1, openers) else panic("a design exists")
+  opener = Pair { left: 1, right: 0 }
+  openers = List.filled(opener_count, opener)
+  goal = Goal { budget: 5, limits, session_count: opener_count, opener, seed: 1 }
+  design = best_design(sample.model(), goal) else panic("a design exists")
   expect design.trials[..opener_count] == openers
   best = sample.best_determinant(limits, 5, openers)
   expect (sample.determinant(design.trials) / best).is_near(1.0, 1e-6)
@@ -57,8 +60,8 @@ test "finds the few faces that differ, from a start that measures nothing" {
 test "finds nothing if the limits leave a feature unmeasured" {
   // With one showing each, only the square's diagonals measure both features.
   square = Sample { rows: [[0.0, 0.0], [1.0, 0.0], [0.0, 1.0], [1.0, 1.0]], guesses: [0.0, 0.0] }
-  expect best_design(square.model(), [1, 1, 1, 1], 2, 1) is not none
-  expect best_design(square.model(), [2, 2, 0, 0], 2, 1) is none
+  expect best_design(square.model(), Goal { budget: 2, limits: [1, 1, 1, 1], seed: 1 }) is not none
+  expect best_design(square.model(), Goal { budget: 2, limits: [2, 2, 0, 0], seed: 1 }) is none
 }
 
 // Also checks that the design keeps the rules, and that each session begins with any opener.
@@ -70,8 +73,8 @@ fn trials_within(
   session_count: Size,
   opener: Pair? = none,
 ) -> List<Pair>? {
-  openers = if opener is some(pair) { List.filled(session_count, pair) } else { List<Pair>() }
-  design = try best_within_rules(sample.model(), limits, budget, rules, session_count, 1, openers)
+  goal = Goal { budget, limits, session_count, rules, opener, seed: 1 }
+  design = try best_within_rules(sample.model(), goal)
   var sessions = List.filled(session_count, List<Pair>())
   for at, pair in design.trials { sessions[at % session_count].push(pair) }
   expect sessions.all(pairs => is_fair_session(pairs, rules))
@@ -171,7 +174,8 @@ test "repeating finds a design just when one session fits its share, though some
   openers = if opener is some(pair) { List.filled(count, pair) } else { List<Pair>() }
   sample = Sample.random(5, 1 + seed % 2, seed)
 
-  found = best_by_repeating(sample.model(), shares, limits, budget, rules, count, seed, openers)
+  goal = Goal { budget, limits, session_count: count, rules, opener, seed }
+  found = best_by_repeating(sample.model(), goal, shares)
   expect (found is not none)
     == (sample.best_fair_determinant(shares, [length], rules, opener) > 1e-12)
   design = found else return
@@ -185,6 +189,7 @@ test "a session isn't repeated if that would take a face over its limit" {
   // The best session shows the last face twice.
   model = Sample { rows: [[0.0], [1.0], [9.0]], guesses: [0.0] }.model()
   rules = SessionRules { unique_pairs: true }
-  expect best_by_repeating(model, [2, 2, 2], [6, 6, 6], 6, rules, 3, 1) is not none
-  expect best_by_repeating(model, [2, 2, 2], [6, 6, 5], 6, rules, 3, 1) is none
+  goal = Goal { budget: 6, limits: [6, 6, 6], session_count: 3, rules, seed: 1 }
+  expect best_by_repeating(model, goal, [2, 2, 2]) is not none
+  expect best_by_repeating(model, Goal { ..goal, limits: [6, 6, 5] }, [2, 2, 2]) is none
 }

@@ -29,20 +29,11 @@ const stirs = 4
 // A session is repeated only if its efficiency is within about this much of the best that's found.
 const repeated_within = 0.01
 
-// Returns the best design found that keeps the rules, with its trials in a timetable's order. It
-// begins with the openers, of which there may be one for each session.
-pub fn best_within_rules(
-  model: Model,
-  limits: [Size],
-  budget: Size,
-  rules: SessionRules,
-  session_count: Size,
-  seed: Int,
-  openers: [Pair] = [],
-) -> Design? {
-  claim if result is some(best) { best.fills(budget, limits) }
+// Returns the best design found that keeps the rules, with its trials in a timetable's order.
+pub fn best_within_rules(model: Model, goal: Goal) -> Design? {
+  claim if result is some(best) { best.fills(goal.budget, goal.limits) }
 
-  climbs = climbs_within_rules(model, limits, budget, rules, session_count, seed, openers)
+  climbs = climbs_within_rules(model, goal)
   best = try climbs.max_by(climb => climb.standing.log_determinant)
   best.design
 }
@@ -50,21 +41,19 @@ pub fn best_within_rules(
 // Like `best_within_rules`, but it searches for one session by itself, within `own_limits`. Any
 // such sessions that could be repeated within `limits` are given out in turn, and then it climbs
 // from there. Mending has to succeed in every session at once, so this can find what that misses.
-pub fn best_by_repeating(
-  model: Model,
-  own_limits: [Size],
-  limits: [Size],
-  budget: Size,
-  rules: SessionRules,
-  session_count: Size,
-  seed: Int,
-  openers: [Pair] = [],
-) -> Design? {
-  claim if result is some(best) { best.fills(budget, limits) }
+pub fn best_by_repeating(model: Model, goal: Goal, own_limits: [Size]) -> Design? {
+  claim if result is some(best) { best.fills(goal.budget, goal.limits) }
 
-  (length, opener) = (budget.ceil_div(session_count), openers.first_items(1))
+  Goal { budget, limits, session_count, rules, seed, .. } = goal
+  length = budget.ceil_div(session_count)
   shares = limits.map(limit => Size(limit / session_count))
-  var singles = climbs_within_rules(model, own_limits, length, rules, 1, seed, opener)
+  var singles = climbs_within_rules(model, Goal {
+    ..goal,
+    budget: length,
+    limits: own_limits,
+    session_count: 1,
+  })
+
   singles.retain(single => Design.of(single.design.trials, shares, 0) is not none)
   highest = try singles.map(single => single.standing.log_determinant).max()
   lowest = highest - repeated_within * F64(model.feature_count)
@@ -75,7 +64,8 @@ pub fn best_by_repeating(
     singles[at % session_count % singles.size].design.trials[at / session_count]
   })
 
-  design = Design.of(trials, limits, openers.size) else panic("each session keeps to its share")
+  design =
+    Design.of(trials, limits, goal.openers().size) else panic("each session keeps to its share")
   var rng = random.new(seed)
   climb = try fit_to_rules(Timetable.of(design, rules, session_count), model, false, edit rng)
   climb.design
@@ -86,23 +76,16 @@ pub fn best_by_repeating(
 // The best pairs gather at the end of a session that's worked on first. An opener's gap can keep
 // the shuffle from turning a session round, so then half are worked on from each end. If the gap is
 // too tight for that, they're all built up from their openers.
-fn climbs_within_rules(
-  model: Model,
-  limits: [Size],
-  budget: Size,
-  rules: SessionRules,
-  session_count: Size,
-  seed: Int,
-  openers: [Pair],
-) -> List<Climb> {
-  claim every climb in result { climb.design.fills(budget, limits) }
+fn climbs_within_rules(model: Model, goal: Goal) -> List<Climb> {
+  claim every climb in result { climb.design.fills(goal.budget, goal.limits) }
 
+  Goal { budget, limits, session_count, rules, seed, opener } = goal
   tight = rules.tighten(limits, budget, session_count)
-  var is_two_way = rules.has(:gap) and not openers.is_empty()
+  var is_two_way = rules.has(:gap) and opener is not none
   loop {
-    climbs = parallel.filled_by(start_count(limits.size, budget), start => {
+    climbs = parallel.filled_by(goal.start_count(), start => {
       var rng = random.stream(seed, start)
-      var design = try Design.opened_by(openers, tight, budget, edit rng)
+      var design = try Design.opened_by(goal.openers(), tight, budget, edit rng)
 
       // Without the rules, most starts climb to one design. A few go without, for variety.
       is_wild = start % 4 == 3
