@@ -3,6 +3,7 @@
 import parallel
 import random
 import ./design { Design, Exchange, Pair, Side, same_budget_and_limits, traded }
+import ./grid { Grid }
 import ./matrix { Symmetric }
 import ./model { Model, View }
 import ./session_rules { SessionRules }

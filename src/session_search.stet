@@ -45,7 +45,8 @@ pub fn best_by_repeating(model: Model, goal: Goal, own_limits: [Size]) -> Design
   claim if result is some(best) { best.fills(goal.budget, goal.limits) }
 
   Goal { budget, limits, session_count, rules, seed, .. } = goal
-  length = budget.ceil_div(session_count)
+  grid = Grid { trial_count: budget, session_count }
+  length = grid.length_of(0)
   shares = limits.map(limit => Size(limit / session_count))
   var singles = climbs_within_rules(model, Goal {
     ..goal,
@@ -61,7 +62,7 @@ pub fn best_by_repeating(model: Model, goal: Goal, own_limits: [Size]) -> Design
 
   // A shorter session goes without the last trial.
   trials = List.filled_by(budget, at => {
-    singles[at % session_count % singles.size].design.trials[at / session_count]
+    singles[grid.session_of(at) % singles.size].design.trials[grid.row_of(at)]
   })
 
   design =
@@ -200,7 +201,7 @@ fn place_all(
     at = timetable.in_turn(turn)
     if timetable.place(at) == 0 { continue }
     is_open = timetable.open_faces(at)
-    later = later_trials(timetable, at, breadth: 1, edit rng)
+    later = timetable.later_trials(at, least_traders / 2, edit rng)
     fitting = later.first_where(other => {
       pair = timetable.design.trials[other]
       is_open[pair.left] and is_open[pair.right] and not timetable.is_used_up(at, pair)
@@ -234,7 +235,7 @@ fn refit(
   claim same_budget_and_limits(timetable.design, old timetable.design)
 
   is_open = timetable.open_faces(at)
-  later = later_trials(timetable, at, breadth, edit rng)
+  later = timetable.later_trials(at, breadth * least_traders / 2, edit rng)
   scope = Scope { traders: later, fresh_pairs: breadth * fresh_pairs, least_gain: -F64.infinity() }
   for _ in 0..2 {
     if not is_open[timetable.design.trials[at].left] { timetable.flip(at) }
@@ -262,21 +263,6 @@ fn trade_for_open_face(design: Design, is_open: [Bool], at: Size, others: [Size]
   }
 
   none
-}
-
-// Some of the trials whose turns come after this one's, with those of its own session first.
-fn later_trials(timetable: Timetable, at: Size, breadth: Size, edit rng: random.Rng) -> List<Size> {
-  turn = timetable.in_turn(at)
-  var later = List<Size>()
-  for stride in [timetable.session_count, 1] {
-    count = (timetable.design.trials.size - 1 - turn) / stride
-    first = rng.below(count + 1)
-    for step in 0..min(count, breadth * least_traders / 2) {
-      later.push(timetable.in_turn(turn + stride * (1 + (first + step) % count)))
-    }
-  }
-
-  later
 }
 
 // Where to look for an exchange, and what it has to gain.

@@ -2,6 +2,7 @@
 // None of that changes the information matrix.
 import random
 import ./design { Design, Pair, showings }
+import ./grid { Grid }
 import ./order
 import ./session_rules { SessionRules }
 
@@ -74,8 +75,9 @@ fn deal(pairs: [Pair], session_count: Size) -> List<Trial> {
   claim every face: Int { times_shown(result, face) == showings(pairs, face) }
   claim has_same_pairs(result, pairs)
 
+  grid = Grid { trial_count: pairs.size, session_count }
   var trials = List<Trial>()
-  for at, pair in pairs { trials.push(Trial { session: at % session_count, pair }) }
+  for at, pair in pairs { trials.push(Trial { session: grid.session_of(at), pair }) }
 
   trials
 }

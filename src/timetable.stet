@@ -1,12 +1,13 @@
 // A design whose trials have their places in the sessions, and the clashes with the session rules
-// that this brings. With s sessions, trial `at` is in session `at % s`, and `at + s` runs next.
+// that this brings.
 import random
 import ./design { Design, Exchange, Pair, Side, same_budget_and_limits, traded }
+import ./grid { Grid }
 import ./session_rules { SessionRules }
 
 pub type Timetable {
   pub readonly design: Design,
-  pub readonly session_count: Size,
+  pub readonly grid: Grid,
   rules: SessionRules,
   is_backward: List<Bool>,         // Whether each session is worked on from its end.
   is_placed: List<Bool>,           // A trial that isn't placed clashes with nothing.
@@ -19,7 +20,8 @@ pub type Timetable {
 pub fn Timetable.of(take design: Design, rules: SessionRules, session_count: Size) -> Timetable {
   is_backward = List.filled(session_count, false)
   is_placed = List.filled(design.trials.size, false)
-  Timetable { design, session_count, rules, is_backward, is_placed, shown: Map(), met: Map() }
+  grid = Grid { trial_count: design.trials.size, session_count }
+  Timetable { design, grid, rules, is_backward, is_placed, shown: Map(), met: Map() }
 }
 
 // Shares each pair's repeats evenly among the sessions, in a random order after any openers. No
@@ -34,9 +36,10 @@ pub fn Timetable.deal(
   claim same_budget_and_limits(result.design, old design)
 
   design.sort()
+  grid = Grid { trial_count: design.trials.size, session_count }
   for at in design.opener_count..design.trials.size {
-    earlier_count = (at - design.opener_count) / session_count
-    design.exchange(:swap(at, at - session_count * rng.below(earlier_count + 1)))
+    earlier_count = grid.row_of(at - design.opener_count)
+    design.exchange(:swap(at, grid.moved(at, -rng.below(earlier_count + 1))))
   }
 
   is_backward = List.filled_by(session_count, _ => is_two_way and rng.chance(0.5))
@@ -46,23 +49,45 @@ pub fn Timetable.deal(
 // The trial to work on at this turn. The openers always come first. Since it only mirrors a
 // session, it also gives a trial's turn.
 pub fn Timetable.in_turn(self, turn: Size) -> Size {
-  session = turn % @session_count
+  session = @grid.session_of(turn)
   if turn < @design.opener_count or not @is_backward[session] { return turn }
-  first = if session < @design.opener_count { session + @session_count } else { session }
-  first + (@design.trials.size - 1 - turn) / @session_count * @session_count
+  first_row = if session < @design.opener_count { 1 } else { 0 }
+  @grid.position(session, first_row + @grid.rows_after(turn))
+}
+
+// Some trials whose turns come after this one's: up to `most` of its own session, and then up to
+// `most` of any.
+pub fn Timetable.later_trials(self, at: Size, most: Size, edit rng: random.Rng) -> List<Size> {
+  turn = @in_turn(at)
+  var later = List<Size>()
+  for_some_steps(@grid.rows_after(turn), most, edit rng, step => {
+    later.push(@in_turn(@grid.moved(turn, step)))
+  })
+
+  for_some_steps(@grid.trial_count - 1 - turn, most, edit rng, step => {
+    later.push(@in_turn(turn + step))
+  })
+
+  later
+}
+
+// Visits up to `most` of the numbers from 1 to `count`, going round from a random one.
+fn for_some_steps(count: Size, most: Size, edit rng: random.Rng, visit: fn(Size)) {
+  first = rng.below(count + 1)
+  for done in 0..min(count, most) { visit(1 + (first + done) % count) }
 }
 
 // Any trial of the same session.
 pub fn Timetable.random_mate(self, at: Size, edit rng: random.Rng) -> Size {
-  session = at % @session_count
-  session + @session_count * rng.below((@design.trials.size - session).ceil_div(@session_count))
+  session = @grid.session_of(at)
+  @grid.position(session, rng.below(@grid.length_of(session)))
 }
 
 // Places a trial, and returns how many clashes that adds.
 pub fn Timetable.place(edit self, at: Size) -> Int {
   require not @is_placed[at]
 
-  (session, pair) = (at % @session_count, @design.trials[at])
+  (session, pair) = (@grid.session_of(at), @design.trials[at])
   var clashes = @close_showings(at)
   if @rules.unique_pairs and count_in(edit @met, (session, pair.unordered())) > 1 { clashes += 1 }
   if @rules.max_per_session is some(most) {
@@ -79,7 +104,7 @@ pub fn Timetable.place(edit self, at: Size) -> Int {
 pub fn Timetable.lift(edit self, at: Size) -> Int {
   require @is_placed[at]
 
-  (session, pair) = (at % @session_count, @design.trials[at])
+  (session, pair) = (@grid.session_of(at), @design.trials[at])
   var clashes = @close_showings(at)
   if @rules.unique_pairs and count_out(edit @met, (session, pair.unordered())) > 1 { clashes += 1 }
   if @rules.max_per_session is some(most) {
@@ -110,19 +135,11 @@ fn count_out<K: Key + Plain>(edit counts: Map<K, Size>, key: K) -> Size {
   count
 }
 
-// The first and the last of the session's trials that are too close to this one to share a face.
-fn Timetable.reach(self, at: Size) -> (Size, Size) {
-  before = min(@rules.gap, at / @session_count)
-  after = min(@rules.gap, (@design.trials.size - 1 - at) / @session_count)
-  (at - before * @session_count, at + after * @session_count)
-}
-
 // How often the placed trials that are too close to this one show one of its faces.
 fn Timetable.close_showings(self, at: Size) -> Int {
   pair = @design.trials[at]
-  (first, last) = @reach(at)
   var showings = 0
-  for other in first..=last by @session_count {
+  for other in @grid.around(at, @rules.gap) {
     if other == at or not @is_placed[other] { continue }
     if @design.trials[other].has(pair.left) { showings += 1 }
     if @design.trials[other].has(pair.right) { showings += 1 }
@@ -142,12 +159,11 @@ pub fn Timetable.open_faces(self, at: Size) -> List<Bool> {
   if @rules.max_per_session is some(most) {
     for face in 0..is_open.size {
       own = if @is_placed[at] and @design.trials[at].has(face) { 1 } else { 0 }
-      is_open[face] = (@shown.get((at % @session_count, face)) else 0) - own < most
+      is_open[face] = (@shown.get((@grid.session_of(at), face)) else 0) - own < most
     }
   }
 
-  (first, last) = @reach(at)
-  for other in first..=last by @session_count {
+  for other in @grid.around(at, @rules.gap) {
     if other == at or not @is_placed[other] { continue }
     is_open[@design.trials[other].left] = false
     is_open[@design.trials[other].right] = false
@@ -158,13 +174,12 @@ pub fn Timetable.open_faces(self, at: Size) -> List<Bool> {
 
 // Whether the rules keep this trial's session from having the pair once more.
 pub fn Timetable.is_used_up(self, at: Size, pair: Pair) -> Bool {
-  @rules.unique_pairs and @met.has((at % @session_count, pair.unordered()))
+  @rules.unique_pairs and @met.has((@grid.session_of(at), pair.unordered()))
 }
 
 // Whether a placed trial other than these two shows the face too close to the first of them.
 fn Timetable.shows_nearby(self, face: Size, at: Size, other: Size) -> Bool {
-  (first, last) = @reach(at)
-  for near in first..=last by @session_count {
+  for near in @grid.around(at, @rules.gap) {
     if @design.trials[near].has(face) and @is_placed[near] and near != at and near != other {
       return true
     }

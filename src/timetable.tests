@@ -3,8 +3,8 @@ import ./samples { SmallRules, all_pairs, is_fair_session }
 type Sessions = Int where 1 <= it <= 4
 
 fn Timetable.sessions(self) -> List<List<Pair>> {
-  var sessions = List.filled(@session_count, List<Pair>())
-  for at, pair in @design.trials { sessions[at % @session_count].push(pair) }
+  var sessions = List.filled(@grid.session_count, List<Pair>())
+  for at, pair in @design.trials { sessions[@grid.session_of(at)].push(pair) }
   sessions
 }
 
