@@ -1,5 +1,6 @@
 // A design is a list of trials that keeps to the showing limits. Only this module can change one,
-// so the search is free to try anything.
+// so the search is free to try anything. Its order means nothing after the openers, unless it's in
+// a Schedule or a Timetable.
 import random
 
 part design_proofs

@@ -6,9 +6,10 @@ import ./design { Design, Pair, most_trials, no_design_is_longer }
 import ./matrix { Cholesky }
 import ./model { Model }
 import ./opening { Obstacle }
+import ./schedule { Schedule }
 import ./search { Goal }
 import ./session_rules { Overrun, SessionRules }
-import ./sessions { Trial, times_shown }
+import ./sessions { Draft, Trial, times_shown }
 import ./study { Catalog }
 
 // Any Size but 0. Written as a Size, it would make --help say "at least 0".
@@ -131,10 +132,10 @@ pub fn make_plan(catalog: Catalog, guesses: [F64], request: Request) -> Plan {
 
   model = Model.of(catalog, face_axes, guesses)
     else fail explain_failure(catalog, face_axes, guesses, request)
-  var design = find_design(model, catalog, request)
+  var draft = find_design(model, catalog, request)
     else repeat_easy_session(model, catalog, guesses, request)
     else fail explain_failure(catalog, face_axes, guesses, request)
-  if not has_sound_figures(design, model, catalog, guesses) {
+  if not has_sound_figures(draft.design(), model, catalog, guesses) {
     fail explain_failure(catalog, face_axes, guesses, request)
   }
 
@@ -142,9 +143,9 @@ pub fn make_plan(catalog: Catalog, guesses: [F64], request: Request) -> Plan {
   var opener: Pair? = none
   if request.easy_start {
     pair = choose_opener(catalog, guesses, limits, request)
-    design =
+    draft =
       find_design(model, catalog, request, pair) else fail Refusal.no_easy_start(:search_failed)
-    if not has_sound_figures(design, model, catalog, guesses) {
+    if not has_sound_figures(draft.design(), model, catalog, guesses) {
       fail Refusal.no_easy_start(:search_failed)
     }
 
@@ -152,12 +153,13 @@ pub fn make_plan(catalog: Catalog, guesses: [F64], request: Request) -> Plan {
   }
 
   var rng = random.new(request.seed)
-  trials = sessions.arrange(design, request.session_count, edit rng, request.rules)
+  trials = sessions.arrange(draft, edit rng)
   if not request.rules.are_kept_by(trials) { panic("the search keeps the session rules") }
   if opener is some(pair) and not opening.opens_each_session(pair, trials, request.session_count) {
     panic("the search leaves the openers in place")
   }
 
+  design = draft.design()
   Plan {
     trials,
     standard_errors: model.standard_errors(factored(model, design)),
@@ -184,13 +186,17 @@ fn choose_opener(catalog: Catalog, guesses: [F64], limits: [Size], request: Requ
   pair
 }
 
-fn find_design(model: Model, catalog: Catalog, request: Request, opener: Pair? = none) -> Design? {
+fn find_design(model: Model, catalog: Catalog, request: Request, opener: Pair? = none) -> Draft? {
   goal = request.goal(catalog, opener)
-  if goal.rules.is_empty() { return search.best_design(model, goal) }
-  search.best_within_rules(model, goal) else repeat_session(model, catalog, request, opener)
+  if goal.rules.is_empty() {
+    return :unscheduled(try search.best_design(model, goal), goal.session_count)
+  }
+
+  found = search.best_within_rules(model, goal) else repeat_session(model, catalog, request, opener)
+  :scheduled(try found, goal.rules.gap)
 }
 
-fn repeat_session(model: Model, catalog: Catalog, request: Request, opener: Pair?) -> Design? {
+fn repeat_session(model: Model, catalog: Catalog, request: Request, opener: Pair?) -> Schedule? {
   if request.rules.is_empty() or request.session_count == 1 { return none }
   for own_limits in limits_for_one_session(catalog, request) {
     repeated = search.best_by_repeating(model, request.goal(catalog, opener), own_limits)
@@ -202,14 +208,9 @@ fn repeat_session(model: Model, catalog: Catalog, request: Request, opener: Pair
 
 // An easy start is refused if there's no design without one. So a session that's found only with an
 // easy start has to count here too, with its opener as an ordinary trial.
-fn repeat_easy_session(
-  model: Model,
-  catalog: Catalog,
-  guesses: [F64],
-  request: Request,
-) -> Design? {
+fn repeat_easy_session(model: Model, catalog: Catalog, guesses: [F64], request: Request) -> Draft? {
   opened = try repeat_session(model, catalog, request, try opening.easiest_pair(catalog, guesses))
-  Design.of(opened.trials, opened.limits, 0)
+  :scheduled(opened.with_openers_freed(), request.rules.gap)
 }
 
 // The limits under which to look for a session to repeat. Its share of each limit is the likeliest
@@ -257,7 +258,7 @@ fn explain_failure(catalog: Catalog, face_axes: Axes, guesses: [F64], request: R
   if not request.rules.is_empty()
       and Model.of(catalog, face_axes, guesses) is some(guessed)
       and find_design(guessed, catalog, Request { ..request, rules: SessionRules {} }) is some(free)
-      and has_sound_figures(free, guessed, catalog, guesses) {
+      and has_sound_figures(free.design(), guessed, catalog, guesses) {
     return :search_failed
   }
 
@@ -268,8 +269,8 @@ fn explain_failure(catalog: Catalog, face_axes: Axes, guesses: [F64], request: R
 
   zeros = List.filled(catalog.features.size, 0.0)
   model = Model.of(catalog, face_axes, zeros) else panic("with guesses of 0, every pair counts")
-  design = find_design(model, catalog, request) else return :search_failed
-  errors = model.rounding_errors(catalog, zeros, factored(model, design), request.budget)
+  draft = find_design(model, catalog, request) else return :search_failed
+  errors = model.rounding_errors(catalog, zeros, factored(model, draft.design()), request.budget)
   if badly_rounded(catalog, errors) is some(feature) {
     :lost_to_rounding(feature)
   } else {

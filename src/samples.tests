@@ -3,6 +3,7 @@ import random
 import ./axes
 import ./design { Pair }
 import ./model { Model }
+import ./schedule { Schedule }
 import ./session_rules { SessionRules }
 import ./study { Catalog }
 
@@ -119,6 +120,13 @@ fn Sample.best_completion(
   }
 
   best
+}
+
+// Each session's pairs, in order.
+pub fn sessions_of(schedule: Schedule) -> List<List<Pair>> {
+  var sessions = List.filled(schedule.session_count, List<Pair>())
+  for at, pair in schedule.design.trials { sessions[schedule.grid().session_of(at)].push(pair) }
+  sessions
 }
 
 // Whether one session keeps the rules, as README.md words them.

@@ -6,6 +6,7 @@ import ./design { Design, Exchange, Pair, Side, same_budget_and_limits, traded }
 import ./grid { Grid }
 import ./matrix { Symmetric }
 import ./model { Model, View }
+import ./schedule { Schedule }
 import ./session_rules { SessionRules }
 import ./timetable { Timetable }
 

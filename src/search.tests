@@ -1,4 +1,4 @@
-import ./samples { Sample, SmallRules, is_fair_session }
+import ./samples { Sample, SmallRules, is_fair_session, sessions_of }
 
 fn trials_for(sample: Sample, limits: [Size], budget: Size) -> List<Pair> {
   goal = Goal { budget, limits, seed: 1 }
@@ -74,12 +74,12 @@ fn trials_within(
   opener: Pair? = none,
 ) -> List<Pair>? {
   goal = Goal { budget, limits, session_count, rules, opener, seed: 1 }
-  design = try best_within_rules(sample.model(), goal)
-  var sessions = List.filled(session_count, List<Pair>())
-  for at, pair in design.trials { sessions[at % session_count].push(pair) }
+  schedule = try best_within_rules(sample.model(), goal)
+  sessions = sessions_of(schedule)
+  expect sessions.size == session_count
   expect sessions.all(pairs => is_fair_session(pairs, rules))
   if opener is some(pair) { expect sessions.all(pairs => pairs[0] == pair) }
-  design.trials
+  schedule.design.trials
 }
 
 test "finds a design for the longest sessions that each rule allows, with every showing taken" {
@@ -178,10 +178,11 @@ test "repeating finds a design just when one session fits its share, though some
   found = best_by_repeating(sample.model(), goal, shares)
   expect (found is not none)
     == (sample.best_fair_determinant(shares, [length], rules, opener) > 1e-12)
-  design = found else return
-  expect design.trials.size == budget and design.trials[..openers.size] == openers
-  var sessions = List.filled(count, List<Pair>())
-  for at, pair in design.trials { sessions[at % count].push(pair) }
+  schedule = found else return
+  trials = schedule.design.trials
+  expect trials.size == budget and trials[..openers.size] == openers
+  sessions = sessions_of(schedule)
+  expect sessions.size == count
   expect sessions.all(pairs => is_fair_session(pairs, rules))
 }
 

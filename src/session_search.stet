@@ -1,4 +1,4 @@
-// The search within session rules. It deals out a design that's good without them, gets rid of the
+// The search within session rules. It schedules a design that's good without them, gets rid of the
 // clashes, and then climbs again by exchanges that bring none.
 part of search
 
@@ -29,20 +29,20 @@ const stirs = 4
 // A session is repeated only if its efficiency is within about this much of the best that's found.
 const repeated_within = 0.01
 
-// Returns the best design found that keeps the rules, with its trials in a timetable's order.
-pub fn best_within_rules(model: Model, goal: Goal) -> Design? {
-  claim if result is some(best) { best.fills(goal.budget, goal.limits) }
+// Returns the best schedule found that keeps the rules.
+pub fn best_within_rules(model: Model, goal: Goal) -> Schedule? {
+  claim if result is some(best) { best.design.fills(goal.budget, goal.limits) }
 
   climbs = climbs_within_rules(model, goal)
-  best = try climbs.max_by(climb => climb.standing.log_determinant)
-  best.design
+  best = try climbs.max_by(climb => climb.log_determinant)
+  best.schedule
 }
 
 // Like `best_within_rules`, but it searches for one session by itself, within `own_limits`. Any
 // such sessions that could be repeated within `limits` are given out in turn, and then it climbs
 // from there. Mending has to succeed in every session at once, so this can find what that misses.
-pub fn best_by_repeating(model: Model, goal: Goal, own_limits: [Size]) -> Design? {
-  claim if result is some(best) { best.fills(goal.budget, goal.limits) }
+pub fn best_by_repeating(model: Model, goal: Goal, own_limits: [Size]) -> Schedule? {
+  claim if result is some(best) { best.design.fills(goal.budget, goal.limits) }
 
   Goal { budget, limits, session_count, rules, seed, .. } = goal
   grid = Grid { trial_count: budget, session_count }
@@ -55,30 +55,34 @@ pub fn best_by_repeating(model: Model, goal: Goal, own_limits: [Size]) -> Design
     session_count: 1,
   })
 
-  singles.retain(single => Design.of(single.design.trials, shares, 0) is not none)
-  highest = try singles.map(single => single.standing.log_determinant).max()
+  singles.retain(single => Design.of(single.schedule.design.trials, shares, 0) is not none)
+  highest = try singles.map(single => single.log_determinant).max()
   lowest = highest - repeated_within * F64(model.feature_count)
-  singles.retain(single => single.standing.log_determinant >= lowest)
+  singles.retain(single => single.log_determinant >= lowest)
 
   // A shorter session goes without the last trial.
   trials = List.filled_by(budget, at => {
-    singles[grid.session_of(at) % singles.size].design.trials[grid.row_of(at)]
+    singles[grid.session_of(at) % singles.size].schedule.design.trials[grid.row_of(at)]
   })
 
   design =
     Design.of(trials, limits, goal.openers().size) else panic("each session keeps to its share")
   var rng = random.new(seed)
-  climb = try fit_to_rules(Timetable.of(design, rules, session_count), model, false, edit rng)
-  climb.design
+  timetable = Timetable.of(Schedule { design, session_count }, rules)
+  climb = try fit_to_rules(timetable, model, false, edit rng)
+  climb.schedule
 }
+
+// A schedule that keeps the rules, and how good it is.
+type Candidate { schedule: Schedule, log_determinant: F64 }
 
 // The climbs that kept the rules, from several starts.
 //
 // The best pairs gather at the end of a session that's worked on first. An opener's gap can keep
 // the shuffle from turning a session round, so then half are worked on from each end. If the gap is
 // too tight for that, they're all built up from their openers.
-fn climbs_within_rules(model: Model, goal: Goal) -> List<Climb> {
-  claim every climb in result { climb.design.fills(goal.budget, goal.limits) }
+fn climbs_within_rules(model: Model, goal: Goal) -> List<Candidate> {
+  claim every climb in result { climb.schedule.design.fills(goal.budget, goal.limits) }
 
   Goal { budget, limits, session_count, rules, seed, opener } = goal
   tight = rules.tighten(limits, budget, session_count)
@@ -95,12 +99,15 @@ fn climbs_within_rules(model: Model, goal: Goal) -> List<Climb> {
       // The rules take over from here. The tight limits would let trials that aren't placed yet
       // keep a face from the one that needs it.
       design.raise_limits(limits)
-      dealt = Timetable.deal(design, rules, session_count, edit rng, is_two_way)
-      fit_to_rules(dealt, model, is_wild, edit rng)
+      var schedule = Schedule.even(design, session_count)
+      schedule.shuffle(edit rng)
+      var timetable = Timetable.of(schedule, rules)
+      if is_two_way { timetable.work_from_both_ends(edit rng) }
+      fit_to_rules(timetable, model, is_wild, edit rng)
     })
 
     prove every climb in climbs {
-      if climb is some(done) { done.design.fills(budget, limits) }
+      if climb is some(done) { done.schedule.design.fills(budget, limits) }
     }
 
     found = climbs.filter_map(climb => climb)
@@ -110,14 +117,16 @@ fn climbs_within_rules(model: Model, goal: Goal) -> List<Climb> {
 }
 
 fn fit_to_rules(
-  take dealt: Timetable,
+  take unplaced: Timetable,
   model: Model,
   is_wild: Bool,
   edit rng: random.Rng,
-) -> Climb? {
-  claim if result is some(climb) { same_budget_and_limits(climb.design, (old dealt).design) }
+) -> Candidate? {
+  claim if result is some(climb) {
+    same_budget_and_limits(climb.schedule.design, (old unplaced).design)
+  }
 
-  var timetable = dealt
+  var timetable = unplaced
   ridge = ridge_for(timetable.design, model)
   clashing = try place_all(edit timetable, model, ridge, edit rng)
   if not mend(edit timetable, clashing, edit rng) { return none }
@@ -127,7 +136,7 @@ fn fit_to_rules(
   }
 
   standing = try climb_within(edit timetable, model, 0.0, edit rng)
-  Climb { design: timetable.design, standing }
+  Candidate { schedule: timetable.schedule(), log_determinant: standing.log_determinant }
 }
 
 // Like `climb`, but no exchange may bring a clash. One that's in the way may not be once the trials

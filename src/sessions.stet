@@ -1,22 +1,28 @@
-// Deals a design's trials into sessions, and chooses their order and which face goes on the left.
-// None of that changes the information matrix.
+// Turns what the search found into the lists: it chooses the trials' running order, and which face
+// goes on the left. None of that changes the information matrix.
 import random
 import ./design { Design, Pair, showings }
-import ./grid { Grid }
 import ./order
-import ./session_rules { SessionRules }
+import ./schedule { Schedule }
 
 pub data Trial { session: Size, pair: Pair }  // Sessions count from 0.
 
-// Returns the trials in running order, one session after another. If there are rules, the design is
-// in a timetable's order, and keeps its sessions. Openers are dealt first, and stay first.
-pub fn arrange(
-  design: Design,
-  session_count: Size,
-  edit rng: random.Rng,
-  rules: SessionRules = SessionRules {},
-) -> List<Trial> {
-  require session_count >= 1
+// What a search hands over. With no session rule, any trial may go in any session. With rules, the
+// search has chosen the sessions, and only their order may change, within the gap.
+pub type Draft =
+  | unscheduled(design: Design, session_count: Size)
+  | scheduled(schedule: Schedule, gap: Int)
+
+pub fn Draft.design(self) -> read Design {
+  match self {
+    :unscheduled(design, _) => design
+    :scheduled(schedule, _) => schedule.design
+  }
+}
+
+// Returns the trials in running order, one session after another. Any openers stay first.
+pub fn arrange(draft: Draft, edit rng: random.Rng) -> List<Trial> {
+  spec design = draft.design()
   claim result.size == design.trials.size
   claim every trial in result { trial.pair.left != trial.pair.right }
   claim every face in 0..design.limits.size {
@@ -25,14 +31,9 @@ pub fn arrange(
 
   claim has_same_pairs(result, design.trials)
 
-  // With each pair's repeats together, the sessions share them evenly.
-  var dealt = copy design
-  if rules.is_empty() { dealt.sort() }
-  var trials = deal(dealt.trials, session_count)
-  if rules.is_empty() { shuffle_from(edit trials, design.opener_count, edit rng) }
-  trials.sort_by(trial => trial.session)
-  if not rules.is_empty() {
-    order.shuffle_sessions(edit trials, design.opener_count > 0, rules.gap, edit rng)
+  var trials = match draft {
+    :unscheduled(pairs, session_count) => order_freely(pairs, session_count, edit rng)
+    :scheduled(schedule, gap) => order_within_gap(schedule, gap, edit rng)
   }
 
   for at, is_flipped in balancing_flips(trials, edit rng) {
@@ -45,6 +46,20 @@ pub fn arrange(
     }
   }
 
+  trials
+}
+
+fn order_freely(design: Design, session_count: Size, edit rng: random.Rng) -> List<Trial> {
+  var trials = deal(Schedule.even(design, session_count))
+  shuffle_from(edit trials, design.opener_count, edit rng)
+  trials.sort_by(trial => trial.session)
+  trials
+}
+
+fn order_within_gap(schedule: Schedule, gap: Int, edit rng: random.Rng) -> List<Trial> {
+  var trials = deal(schedule)
+  trials.sort_by(trial => trial.session)
+  order.shuffle_sessions(edit trials, schedule.design.opener_count > 0, gap, edit rng)
   trials
 }
 
@@ -68,16 +83,18 @@ pub spec fn starts_session(trials: [Trial], at: Int) -> Bool {
   0 <= at < trials.size and (at == 0 or trials[at - 1].session != trials[at].session)
 }
 
-// Deals the pairs like cards.
-fn deal(pairs: [Pair], session_count: Size) -> List<Trial> {
-  require session_count >= 1
+// Deals each of the schedule's pairs to its session.
+fn deal(schedule: Schedule) -> List<Trial> {
+  require schedule.session_count >= 1
+  spec pairs = schedule.design.trials
   claim result.size == pairs.size
   claim every face: Int { times_shown(result, face) == showings(pairs, face) }
   claim has_same_pairs(result, pairs)
 
-  grid = Grid { trial_count: pairs.size, session_count }
   var trials = List<Trial>()
-  for at, pair in pairs { trials.push(Trial { session: grid.session_of(at), pair }) }
+  for at, pair in schedule.design.trials {
+    trials.push(Trial { session: schedule.grid().session_of(at), pair })
+  }
 
   trials
 }

@@ -12,7 +12,7 @@ test "the sessions share every pair evenly, and lose none" (
 ) {
   var rng = random.new(seed)
   design = Design.random([30, 30, 9, 9, 9], budget, edit rng)
-  trials = arrange(design, count, edit rng)
+  trials = arrange(:unscheduled(design, count), edit rng)
 
   expect trials.map(trial => trial.session).is_sorted()
   expect is_even_split(List.filled_by(count, at => trials.count(trial => trial.session == at)))
@@ -32,7 +32,8 @@ test "no face is ever more than one showing ahead on a side" (
   seed: u8,
 ) {
   var rng = random.new(seed), leads = [0; 7]
-  for trial in arrange(Design.random([30, 30, 9, 9, 9, 4, 1], budget, edit rng), count, edit rng) {
+  design = Design.random([30, 30, 9, 9, 9, 4, 1], budget, edit rng)
+  for trial in arrange(:unscheduled(design, count), edit rng) {
     leads[trial.pair.left] += 1
     leads[trial.pair.right] -= 1
     expect leads.all(lead => lead.abs() <= 1)
@@ -41,7 +42,7 @@ test "no face is ever more than one showing ahead on a side" (
 
 test "a pair's repeats aren't left together" {
   var rng = random.new(1)
-  trials = arrange(Design.random(List.filled(20, 10), 100, edit rng), 1, edit rng)
+  trials = arrange(:unscheduled(Design.random(List.filled(20, 10), 100, edit rng), 1), edit rng)
   repeats = List.filled_by(99, at => trials[at].pair.unordered() == trials[at + 1].pair.unordered())
   expect repeats.count(is_repeat => is_repeat) < 20  // It would be 90 without the shuffle.
 }
@@ -59,7 +60,7 @@ test "each session begins with its opener, and the sessions still share every pa
     count + others,
     edit rng,
   ) else panic("there's room")
-  sessions = arrange(design, count, edit rng)
+  sessions = arrange(:unscheduled(design, count), edit rng)
     .chunks_by(trial => trial.session)
     .map(trials => trials.map(trial => trial.pair.unordered()))
 

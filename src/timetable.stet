@@ -1,8 +1,8 @@
-// A design whose trials have their places in the sessions, and the clashes with the session rules
-// that this brings.
+// A schedule that's being worked on, which keeps count of its clashes with the session rules.
 import random
 import ./design { Design, Exchange, Pair, Side, same_budget_and_limits, traded }
 import ./grid { Grid }
+import ./schedule { Schedule }
 import ./session_rules { SessionRules }
 
 pub type Timetable {
@@ -16,34 +16,27 @@ pub type Timetable {
 }
   claim every method { same_budget_and_limits(@design, old @design) }
 
-// Takes the trials in the order that they have. None is placed yet.
-pub fn Timetable.of(take design: Design, rules: SessionRules, session_count: Size) -> Timetable {
-  is_backward = List.filled(session_count, false)
-  is_placed = List.filled(design.trials.size, false)
-  grid = Grid { trial_count: design.trials.size, session_count }
-  Timetable { design, grid, rules, is_backward, is_placed, shown: Map(), met: Map() }
+// No trial is placed yet.
+pub fn Timetable.of(take schedule: Schedule, rules: SessionRules) -> Timetable {
+  grid = schedule.grid()
+  Timetable {
+    design: take schedule.design,
+    grid,
+    rules,
+    is_backward: List.filled(grid.session_count, false),
+    is_placed: List.filled(grid.trial_count, false),
+    shown: Map(),
+    met: Map(),
+  }
 }
 
-// Shares each pair's repeats evenly among the sessions, in a random order after any openers. No
-// trial is placed yet. If it's two-way, about half of the sessions will be worked on backward.
-pub fn Timetable.deal(
-  take design: Design,
-  rules: SessionRules,
-  session_count: Size,
-  edit rng: random.Rng,
-  is_two_way: Bool = false,
-) -> Timetable {
-  claim same_budget_and_limits(result.design, old design)
+pub fn Timetable.schedule(self) -> Schedule {
+  Schedule { design: @design, session_count: @grid.session_count }
+}
 
-  design.sort()
-  grid = Grid { trial_count: design.trials.size, session_count }
-  for at in design.opener_count..design.trials.size {
-    earlier_count = grid.row_of(at - design.opener_count)
-    design.exchange(:swap(at, grid.moved(at, -rng.below(earlier_count + 1))))
-  }
-
-  is_backward = List.filled_by(session_count, _ => is_two_way and rng.chance(0.5))
-  Timetable { ..Timetable.of(design, rules, session_count), is_backward }
+// Chooses about half of the sessions to be worked on from their ends.
+pub fn Timetable.work_from_both_ends(edit self, edit rng: random.Rng) {
+  @is_backward = List.filled_by(@grid.session_count, _ => rng.chance(0.5))
 }
 
 // The trial to work on at this turn. The openers always come first. Since it only mirrors a
