@@ -1,7 +1,7 @@
 import random
 import ./design { most_trials }
 import ./samples { Sample, SmallRules }
-import ./search { Goal }
+import ./search/search { Goal }
 
 type Limit = Int where 1 <= it <= 5
 

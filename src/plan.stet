@@ -7,7 +7,7 @@ import ./matrix { Cholesky }
 import ./model { Model }
 import ./opening { Obstacle }
 import ./schedule { Schedule }
-import ./search { Goal }
+import ./search/search { Goal }
 import ./session_rules { Overrun, SessionRules }
 import ./sessions { Draft, Trial, times_shown }
 import ./study { Catalog }

@@ -1,9 +1,9 @@
 // A schedule that's being worked on, which keeps count of its clashes with the session rules.
 import random
-import ./design { Design, Exchange, Pair, Side, same_budget_and_limits, traded }
-import ./grid { Grid }
-import ./schedule { Schedule }
-import ./session_rules { SessionRules }
+import ../design { Design, Exchange, Pair, Side, same_budget_and_limits, traded }
+import ../grid { Grid }
+import ../schedule { Schedule }
+import ../session_rules { SessionRules }
 
 pub type Timetable {
   pub readonly design: Design,

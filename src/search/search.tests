@@ -1,4 +1,4 @@
-import ./samples { Sample, SmallRules, is_fair_session, sessions_of }
+import ../samples { Sample, SmallRules, is_fair_session, sessions_of }
 
 fn trials_for(sample: Sample, limits: [Size], budget: Size) -> List<Pair> {
   goal = Goal { budget, limits, seed: 1 }

@@ -1,4 +1,4 @@
-import ./samples { SmallRules, all_pairs, is_fair_session, sessions_of }
+import ../samples { SmallRules, all_pairs, is_fair_session, sessions_of }
 
 type Sessions = Int where 1 <= it <= 4
 
