@@ -9,6 +9,9 @@ const idle_steps_per_face = 2_000
 // face that's needed.
 const setback_rate = 0.2
 
+// How many random exchanges a scramble tries for each trial.
+const scrambles_per_trial = 20
+
 // Makes random exchanges around the clashes, whatever information that costs, until there are none.
 // Every clash has one of its trials among the suspects.
 fn mend(edit timetable: Timetable, take suspects: Set<Size>, edit rng: random.Rng) -> Bool {
@@ -52,7 +55,7 @@ fn scramble(edit timetable: Timetable, edit rng: random.Rng) {
   claim same_budget_and_limits(timetable.design, old timetable.design)
 
   trial_count = timetable.design.trials.size
-  for step in 0..20 * trial_count {
+  for step in 0..scrambles_per_trial * trial_count {
     exchange =
       random_exchange(timetable.design, step % trial_count, rng.below(trial_count), edit rng)
     _ = timetable.attempt(exchange)

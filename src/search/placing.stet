@@ -6,14 +6,10 @@ const most_wide_misses = 20
 
 // Places the trials in turn. One that clashes changes places with a later one that fits, or else
 // makes the best exchange that ends the clash. Returns the trials for which there was none.
-fn place_all(
-  edit timetable: Timetable,
-  model: Model,
-  ridge: F64,
-  edit rng: random.Rng,
-) -> Set<Size>? {
+fn place_all(edit timetable: Timetable, model: Model, edit rng: random.Rng) -> Set<Size>? {
   claim same_budget_and_limits(timetable.design, old timetable.design)
 
+  ridge = ridge_for(timetable.design, model)
   var standing = try Standing.of(model, model.information(timetable.design.trials, ridge))
   var clashing = Set<Size>()
   for turn in 0..timetable.design.trials.size {
