@@ -35,10 +35,10 @@ pub fn Grid.around(self, at: Size, rows: Int) -> Stretch {
   }
 }
 
-pub type Stretch { first: Size, last: Size, stride: Size }
+pub type Stretch { first: Int, last: Size, stride: Size }
 
 pub Stretch is Iterator {
-  fn next(edit self) -> Size? {
+  fn next(edit self) -> Int? {
     if @first > @last { return none }
     at = @first
     @first += @stride

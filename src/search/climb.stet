@@ -84,36 +84,23 @@ fn best_exchange(
   shortlist: [Pair],
   first_trader: Size,
 ) -> Exchange? {
-  current = design.trials[at]
-  current_worth = model.worth(view, current)
-  var best = Best {}
-
+  var scan = Scan.of(view, model, at, design.trials[at], least_gain)
   for face in 0..model.face_count {
     if not design.has_room(face) { continue }
-    for pair in [Pair { ..current, left: face }, Pair { ..current, right: face }] {
-      best.consider(
-        design,
-        view,
-        model,
-        :replace(at, pair),
-        model.worth(view, pair) - current_worth,
-      )
+    for pair in [Pair { ..scan.current, left: face }, Pair { ..scan.current, right: face }] {
+      scan.try_pair(view, model, pair, exchange => design.allows(exchange))
     }
   }
 
   for pair in shortlist {
-    best.consider(design, view, model, :replace(at, pair), model.worth(view, pair) - current_worth)
+    scan.try_pair(view, model, pair, exchange => design.allows(exchange))
   }
 
   for step in 0..min(design.free_count(), max(least_traders, model.face_count)) {
     other = design.free_trial(first_trader + step)
-    lost = current_worth + model.worth(view, design.trials[other])
-    for side in Side.all {
-      (first, second) = traded(current, design.trials[other], side)
-      won = model.worth(view, first) + model.worth(view, second)
-      best.consider(design, view, model, :trade(at, other, side), won - lost)
-    }
+    partner = design.trials[other]
+    scan.try_trades(view, model, other, partner, side => design.allows(:trade(at, other, side)))
   }
 
-  best.exchange
+  scan.best
 }

@@ -4,22 +4,64 @@ part of search
 // An exchange has to raise the log determinant by more than rounding could.
 const least_gain = 1e-9
 
-// The best exchange so far, and how much it raises the log determinant.
-type Best { exchange: Exchange? = none, gain: F64 = least_gain }
-
+// A look at the exchanges for one trial, which remembers the best.
+//
 // The log determinant is concave, so no exchange gains more than the worth that it adds. That rules
-// most of them out cheaply.
-inline fn Best.consider(
+// most of them out cheaply, before the scan asks whether they're allowed.
+type Scan {
+  at: Size,
+  current: Pair,
+  current_worth: F64,
+  best: Exchange? = none,
+  gain: F64,  // What the next exchange has to beat.
+}
+
+fn Scan.of(view: View, model: Model, at: Size, current: Pair, gain: F64) -> Scan {
+  Scan { at, current, current_worth: model.worth(view, current), gain }
+}
+
+// Tries showing this pair instead.
+inline fn Scan.try_pair(
   edit self,
-  design: Design,
   view: View,
   model: Model,
-  exchange: Exchange,
-  added_worth: F64,
+  pair: Pair,
+  is_allowed: fn(Exchange) -> Bool,
 ) {
-  if added_worth <= @gain or not design.allows(exchange) { return }
-  gain = determinant_ratio(view, model, changes(design, exchange)).ln()
-  if gain > @gain { self = Best { exchange, gain } }
+  if model.worth(view, pair) - @current_worth > @gain and is_allowed(:replace(@at, pair)) {
+    @weigh(view, model, :replace(@at, pair), replacement_changes(@current, pair))
+  }
+}
+
+// Tries trading for either face of trial `other`, which shows `partner`.
+inline fn Scan.try_trades(
+  edit self,
+  view: View,
+  model: Model,
+  other: Size,
+  partner: Pair,
+  is_allowed: fn(Side) -> Bool,
+) {
+  // The search spends most of its time here, and it's faster with the worths outside the loop.
+  lost = @current_worth + model.worth(view, partner)
+  won = [
+    worth_of_both(view, model, traded(@current, partner, :left)),
+    worth_of_both(view, model, traded(@current, partner, :right)),
+  ]
+  for side in Side.all {
+    if won[Int(side)] - lost > @gain and is_allowed(side) {
+      @weigh(view, model, :trade(@at, other, side), trade_changes(@current, partner, side))
+    }
+  }
+}
+
+inline fn worth_of_both(view: View, model: Model, pairs: (Pair, Pair)) -> F64 {
+  model.worth(view, pairs.0) + model.worth(view, pairs.1)
+}
+
+inline fn Scan.weigh(edit self, view: View, model: Model, exchange: Exchange, edits: [Change]) {
+  gain = determinant_ratio(view, model, edits).ln()
+  if gain > @gain { (@best, @gain) = (exchange, gain) }
 }
 
 // One trial more or fewer of a pair.
@@ -28,21 +70,24 @@ type Change { pair: Pair, count: F64 }
 // What's added comes first, so that the matrix is never singular on the way.
 fn changes(design: Design, exchange: Exchange) -> List<Change> {
   match exchange {
-    :replace(at, pair) => [
-      Change { pair, count: 1.0 },
-      Change { pair: design.trials[at], count: -1.0 },
-    ]
-    :trade(at, other, side) => {
-      (first, second) = traded(design.trials[at], design.trials[other], side)
-      [
-        Change { pair: first, count: 1.0 },
-        Change { pair: second, count: 1.0 },
-        Change { pair: design.trials[at], count: -1.0 },
-        Change { pair: design.trials[other], count: -1.0 },
-      ]
-    }
+    :replace(at, pair) => replacement_changes(design.trials[at], pair)
+    :trade(at, other, side) => trade_changes(design.trials[at], design.trials[other], side)
     :swap(_, _) => []
   }
+}
+
+fn replacement_changes(current: Pair, pair: Pair) -> List<Change> {
+  [Change { pair, count: 1.0 }, Change { pair: current, count: -1.0 }]
+}
+
+fn trade_changes(current: Pair, partner: Pair, side: Side) -> List<Change> {
+  (first, second) = traded(current, partner, side)
+  [
+    Change { pair: first, count: 1.0 },
+    Change { pair: second, count: 1.0 },
+    Change { pair: current, count: -1.0 },
+    Change { pair: partner, count: -1.0 },
+  ]
 }
 
 // What up to four changes multiply the determinant by. By the matrix determinant lemma, that's the

@@ -84,9 +84,8 @@ fn best_fit(
   claim same_budget_and_limits(timetable.design, old timetable.design)
 
   current = timetable.design.trials[at]
-  current_worth = model.worth(view, current)
   is_open = timetable.open_faces(at)
-  var best = Best { gain: scope.least_gain }
+  var scan = Scan.of(view, model, at, current, scope.least_gain)
 
   var free = List.filled_by(model.face_count, face => Size(face))
   free.retain(face => is_open[face] and (current.has(face) or timetable.design.has_room(face)))
@@ -94,23 +93,16 @@ fn best_fit(
   for left in kept + rng.sample(free, min(free.size, scope.fresh_pairs.ceil_div(free.size + 1))) {
     for right in free {
       pair = Pair { left, right }
-      added_worth = model.worth(view, pair) - current_worth
-      if added_worth > best.gain and not timetable.is_used_up(at, pair) {
-        best.consider(timetable.design, view, model, :replace(at, pair), added_worth)
-      }
+      scan.try_pair(view, model, pair, exchange => {
+        not timetable.is_used_up(at, pair) and timetable.design.allows(exchange)
+      })
     }
   }
 
   for other in scope.traders {
-    lost = current_worth + model.worth(view, timetable.design.trials[other])
-    for side in Side.all {
-      (first, second) = traded(current, timetable.design.trials[other], side)
-      added_worth = model.worth(view, first) + model.worth(view, second) - lost
-      if added_worth > best.gain and timetable.admits_trade(at, other, side) {
-        best.consider(timetable.design, view, model, :trade(at, other, side), added_worth)
-      }
-    }
+    partner = timetable.design.trials[other]
+    scan.try_trades(view, model, other, partner, side => timetable.admits_trade(at, other, side))
   }
 
-  best.exchange
+  scan.best
 }
