@@ -4,8 +4,9 @@
 import cli
 import io
 import printf
-import ./plan { Count, Request }
+import ./plan
 import ./report
+import ./request { Count, Request }
 import ./saved_file
 import ./session_rules { Gap, PerSession, SessionRules }
 import ./study { Catalog, Mistake }

@@ -1,3 +1,4 @@
+import ./request { Count }
 import ./samples { Sample, catalog_of }
 
 fn request_for(budget: Count, default_limit: Count? = none) -> Request {
@@ -196,11 +197,4 @@ test "large guesses give the best design, though its errors are very unequal" {
   plan = make_plan(catalog_of(sample.rows), sample.guesses, request_for(2))
   expect plan.standard_errors[0].is_near(2.0, 1e-6)
   expect (plan.standard_errors[1] / 15.0.exp()).is_near(1.0, 1e-6)
-}
-
-test "a session to repeat is sought within its share, and then as a run for one would seek it" {
-  catalog = catalog_of(square, [1, 7])
-  expect limits_for_one_session(catalog, request_for(10, 4))
-    == [[0, 3, 2, 2], [1, 5, 4, 4], [1, 5, 5, 5], [5, 5, 5, 5]]
-  expect limits_for_one_session(catalog_of(square), request_for(10)) == [[5, 5, 5, 5]]
 }

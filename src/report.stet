@@ -5,7 +5,8 @@ import unicode
 import ./axes { Tangle }
 import ./far_off { FarFace }
 import ./opening { Obstacle }
-import ./plan { Plan, Refusal, Request }
+import ./plan { Plan, Refusal }
+import ./request { Request }
 import ./saved_file
 import ./session_rules { Rule, SessionRules }
 import ./sessions { Trial, times_shown }

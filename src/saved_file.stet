@@ -3,7 +3,7 @@ import csv
 import system
 import ./design { Pair }
 import ./opening { is_opener }
-import ./plan { Count }
+import ./request { Count }
 import ./session_rules {
   SessionRules, are_faces_apart, are_pairs_unique, is_no_face_over, times_in_session,
 }
