@@ -4,6 +4,10 @@ import server/scenarios {
   start_command, write_file,
 }
 import ./design { Pair }
+import ./end_to_end/summary {
+  Effect, Summary, far_off_advice, far_off_warning, printed_effects, printed_figure,
+  printed_percent,
+}
 import ./samples { Sample, SmallRules, all_pairs, faces_file, is_fair_session }
 
 // Runs a test's commands on a machine with four faces at the corners of a square.
@@ -31,9 +35,8 @@ fn refused(reason: Str) -> CommandResult {
   CommandResult { exit_code: 1, stderr: "facepairs: no design was made: {reason}\n" }
 }
 
-const far_off_advice = "Check for a typing slip or a code for a missing value."
-
-// The diagonals, 8 times each, give the information matrix [[4, 0], [0, 16]].
+// The diagonals, 8 times each, give the information matrix [[4, 0], [0, 16]]. This test spells the
+// summary out, and the others get the same layout from `Summary.text`.
 test "a square's diagonals are chosen, with the errors that they should have" with scenarios {
   with_tool(() => {
     expect design("--trials 16 --sessions 3") == CommandResult {
@@ -77,54 +80,44 @@ test "the saved lists keep to each face's own limit, and to the default" with sc
 }
 
 // What a researcher gets from a run, read back from the saved file and the printed text.
-type Outcome {
-  pairs: List<Pair>,
-  efficiency: F64,
-  errors: List<F64>,
-  opening: Text?,
-  lines: List<Text>,  // All but that one.
-}
+type Outcome { pairs: List<Pair>, printed: Text }
+
+fn Outcome.figure(self, label: Str) -> Text? { printed_figure(@printed, label) }
+
+fn Outcome.efficiency(self) -> F64 { printed_percent(@printed) / 100.0 }
 
 fn outcome_of(sample: Sample, limits: [Size], options: Str) -> Outcome {
   write_file("faces", faces_file(sample.rows, limits))
   write_file("guesses", sample.guesses_file())
   result = design(options)
   expect result.exit_code == 0
-  (opening, lines) = (
-    result.stdout.lines().first_where(line => line.starts_with("Opening pair")),
-    result.stdout.lines().filter(line => not line.starts_with("Opening pair")),
-  )
-  Outcome {
-    opening: opening.map(line => line.words().list().join(" ")),
-    pairs: saved_rows()[1..].map(row => Pair { left: face_at(row[2]), right: face_at(row[3]) }),
-    efficiency: last_number(lines[5].trim_suffix("%")) / 100.0,
-    errors: lines[8..8 + sample.guesses.size].map(line => last_number(line)),
-    lines: lines.map(line => line.words().list().join(" ")),
-  }
+  Outcome { pairs: saved_rows()[1..].map(row => pair_in(row)), printed: result.stdout }
 }
+
+fn pair_in(row: [Text]) -> Pair { Pair { left: face_at(row[2]), right: face_at(row[3]) } }
 
 fn face_at(name: Str) -> Size {
   Size(name.trim_prefix("f").to_int() else panic("it's numbered"))
 }
 
-fn last_number(line: Str) -> F64 { line.words().last()?.to_float() else panic("it's a number") }
-
 fn expect_true_to_lists(outcome: Outcome, sample: Sample, limits: [Size], budget: Size) {
   expect outcome.pairs.size == budget and outcome.pairs.all(pair => pair.left != pair.right)
   for face, limit in limits { expect outcome.pairs.count(pair => pair.has(face)) <= limit }
+  effects = printed_effects(outcome.printed)
   for at, error in sample.standard_errors(outcome.pairs) {
-    expect (outcome.errors[at] / error).is_near(1.0, 5.1e-4)  // Four digits are printed.
-    expect outcome.lines[8 + at].words().get(1) == "{sample.guesses[at]}"
+    printed = effects[at].error.to_float() else panic("it's a number")
+    expect (printed / error).is_near(1.0, 5.1e-4)  // Four digits are printed.
+    expect effects[at].guess == "{sample.guesses[at]}"
   }
 
   shown = List.filled_by(limits.size, face => outcome.pairs.count(pair => pair.has(face)))
   met = all_pairs(limits.size)
     .count(pair => { outcome.pairs.has(pair) or outcome.pairs.has(pair.flipped()) })
 
-  expect outcome.lines[0] == "Trials {budget}"
-  expect outcome.lines[2] == "Different pairs {met}"
-  expect outcome.lines[3] == "Faces used {shown.count(times => times > 0)} of {limits.size}"
-  expect outcome.lines[4] == "Most showings of a face {shown.max() else 0}"
+  expect outcome.figure("Trials") == "{budget}"
+  expect outcome.figure("Different pairs") == "{met}"
+  expect outcome.figure("Faces used") == "{shown.count(times => times > 0)} of {limits.size}"
+  expect outcome.figure("Most showings of a face") == "{shown.max() else 0}"
 }
 
 type Limit = Int where 2 <= it <= 4
@@ -138,7 +131,7 @@ test "the printed figures are true of the saved lists" (few: [Limit; 5], budget:
     outcome = outcome_of(sample, limits, "--trials {budget} --sessions 2 --seed {seed}")
     expect_true_to_lists(outcome, sample, limits, budget)
     ratio = sample.determinant(outcome.pairs) / sample.best_determinant(limits, budget)
-    expect 0.0 < outcome.efficiency <= ratio.pow(1.0 / F64(sample.guesses.size))
+    expect 0.0 < outcome.efficiency() <= ratio.pow(1.0 / F64(sample.guesses.size))
   })
 }
 
@@ -162,8 +155,8 @@ test "so they are of long sessions, and of features in very different units" wit
 test "the printed efficiency is the bound that theory gives, rounded down" with scenarios {
   (budget, percent) = each((3, "94.2"), (5, "97.9"), (7, "98.9"))
   with_tool(() => {
-    expect design("--trials {budget}").stdout.lines()[5]
-      == "D-efficiency             at least {percent}%"
+    expect printed_figure(design("--trials {budget}").stdout, "D-efficiency")
+      == "at least {percent}%"
   })
 }
 
@@ -176,7 +169,7 @@ test "where another seed does better, the printed efficiency allows for it" with
     scores = outcomes.map(outcome => sample.determinant(outcome.pairs).pow(1.0 / 7.0))
     best = scores.max() else panic("there are three")
     expect scores.any(score => score < 0.998 * best)  // If not, find a harder study.
-    for at, outcome in outcomes { expect outcome.efficiency <= scores[at] / best }
+    for at, outcome in outcomes { expect outcome.efficiency() <= scores[at] / best }
   })
 }
 
@@ -409,11 +402,11 @@ test "the advice says which features to leave out" with scenarios {
   })
 }
 
-fn expect_summary(faces: Str, guesses: Str, options: Str, summary: Str) {
+fn expect_summary(faces: Str, guesses: Str, options: Str, expected: Summary) {
   with_tool(() => {
     write_file("faces", faces)
     write_file("guesses", guesses)
-    expect design(options) == CommandResult { stdout: summary }
+    expect design(options) == CommandResult { stdout: expected.text() }
   })
 }
 
@@ -422,21 +415,18 @@ test "a typing slip is warned of, with the trials that it took" with scenarios {
     "face,jaw_mm\na,11.1\nb,116\nc,120\nd,123\ne,125\nf,131\n",
     "feature,guess\njaw_mm,0\n",
     "--trials 10",
-    """
-      Trials                   10
-      Sessions                 1
-      Different pairs          1
-      Faces used               2 of 6
-      Most showings of a face  10
-      D-efficiency             at least 99.9%
-
-      Feature  Guess  Standard error
-      jaw_mm       0        0.005275
-
-      Warning: face "a" is far from the others in "jaw_mm", and is in 10 of 10 trials.
-      Check for a typing slip or a code for a missing value.
-
-      """,
+    Summary {
+      trials: 10,
+      different_pairs: 1,
+      faces_used: "2 of 6",
+      most_showings: 10,
+      effects: [Effect("jaw_mm", guess: "0", error: "0.005275")],
+      warnings: [
+        far_off_warning([
+          `Warning: face "a" is far from the others in "jaw_mm", and is in 10 of 10 trials.`,
+        ]),
+      ],
+    },
   )
 }
 
@@ -445,18 +435,13 @@ test "a value at exactly 10 usual distances gets no warning" with scenarios {
     "face,jaw_mm\na,116\nb,120\nc,118\nd,123\ne,125\nf,160\n",
     "feature,guess\njaw_mm,0\n",
     "--trials 10",
-    """
-      Trials                   10
-      Sessions                 1
-      Different pairs          1
-      Faces used               2 of 6
-      Most showings of a face  10
-      D-efficiency             at least 99.9%
-
-      Feature  Guess  Standard error
-      jaw_mm       0         0.01437
-
-      """,
+    Summary {
+      trials: 10,
+      different_pairs: 1,
+      faces_used: "2 of 6",
+      most_showings: 10,
+      effects: [Effect("jaw_mm", guess: "0", error: "0.01437")],
+    },
   )
 }
 
@@ -465,21 +450,18 @@ test "a value just beyond 10 usual distances gets a warning" with scenarios {
     "face,jaw_mm\na,116\nb,120\nc,118\nd,123\ne,125\nf,161\n",
     "feature,guess\njaw_mm,0\n",
     "--trials 10",
-    """
-      Trials                   10
-      Sessions                 1
-      Different pairs          1
-      Faces used               2 of 6
-      Most showings of a face  10
-      D-efficiency             at least 99.9%
-
-      Feature  Guess  Standard error
-      jaw_mm       0         0.01405
-
-      Warning: face "f" is far from the others in "jaw_mm", and is in 10 of 10 trials.
-      Check for a typing slip or a code for a missing value.
-
-      """,
+    Summary {
+      trials: 10,
+      different_pairs: 1,
+      faces_used: "2 of 6",
+      most_showings: 10,
+      effects: [Effect("jaw_mm", guess: "0", error: "0.01405")],
+      warnings: [
+        far_off_warning([
+          `Warning: face "f" is far from the others in "jaw_mm", and is in 10 of 10 trials.`,
+        ]),
+      ],
+    },
   )
 }
 
@@ -488,22 +470,19 @@ test "each far-off face gets a line, even if it's in no trial" with scenarios {
     "face,glasses\na,999\nb,0\nc,0\nd,0\ne,1\nf,1\ng,1\nh,999\n",
     "feature,guess\nglasses,1\n",
     "--trials 3 --max-showings 1",
-    """
-      Trials                   3
-      Sessions                 1
-      Different pairs          3
-      Faces used               6 of 8
-      Most showings of a face  1
-      D-efficiency             at least 99.9%
-
-      Feature  Guess  Standard error
-      glasses      1           1.302
-
-      Warning: face "a" is far from the others in "glasses", and is in 0 of 3 trials.
-      Warning: face "h" is far from the others in "glasses", and is in 0 of 3 trials.
-      Check for a typing slip or a code for a missing value.
-
-      """,
+    Summary {
+      trials: 3,
+      different_pairs: 3,
+      faces_used: "6 of 8",
+      most_showings: 1,
+      effects: [Effect("glasses", guess: "1", error: "1.302")],
+      warnings: [
+        far_off_warning([
+          `Warning: face "a" is far from the others in "glasses", and is in 0 of 3 trials.`,
+          `Warning: face "h" is far from the others in "glasses", and is in 0 of 3 trials.`,
+        ]),
+      ],
+    },
   )
 }
 
@@ -512,18 +491,13 @@ test "a rare value isn't far off, and nor is a face that may not be shown" with 
     "face,beard,max_showings\na,0,1\nb,0,1\nc,0,1\nd,0,1\ne,1,4\nf,999,0\n",
     "feature,guess\nbeard,0\n",
     "--trials 4",
-    """
-      Trials                   4
-      Sessions                 1
-      Different pairs          4
-      Faces used               5 of 5
-      Most showings of a face  4
-      D-efficiency             at least 99.9%
-
-      Feature  Guess  Standard error
-      beard        0               1
-
-      """,
+    Summary {
+      trials: 4,
+      different_pairs: 4,
+      faces_used: "5 of 5",
+      most_showings: 4,
+      effects: [Effect("beard", guess: "0", error: "1")],
+    },
   )
 }
 
@@ -532,26 +506,23 @@ test "the warning comes after the note on tangled features" with scenarios {
     "face,wrinkles,gray_hair\na,0,0\nb,1,0\nc,0,1\nd,1,1\ne,999,999\n",
     "feature,guess\nwrinkles,1\ngray_hair,-1.5\n",
     "--trials 4 --max-showings 2",
-    """
-      Trials                   4
-      Sessions                 1
-      Different pairs          2
-      Faces used               4 of 5
-      Most showings of a face  2
-      D-efficiency             at least 99.9%
-
-      Feature    Guess  Standard error
-      wrinkles       1           1.522
-      gray_hair   -1.5           1.522
-
-      Warning: these faces barely tell "wrinkles" and "gray_hair" apart, which inflates their errors.
-
-      Face "e" is far from the others, which may be the cause. Check it for stray values.
-
-      Warning: face "e" is far from the others in "wrinkles" and "gray_hair", and is in 0 of 4 trials.
-      Check for a typing slip or a code for a missing value.
-
-      """,
+    Summary {
+      trials: 4,
+      different_pairs: 2,
+      faces_used: "4 of 5",
+      most_showings: 2,
+      effects: [
+        Effect("wrinkles", guess: "1", error: "1.522"),
+        Effect("gray_hair", guess: "-1.5", error: "1.522"),
+      ],
+      warnings: [
+        `Warning: these faces barely tell "wrinkles" and "gray_hair" apart, which inflates their errors.`,
+        `Face "e" is far from the others, which may be the cause. Check it for stray values.`,
+        far_off_warning([
+          `Warning: face "e" is far from the others in "wrinkles" and "gray_hair", and is in 0 of 4 trials.`,
+        ]),
+      ],
+    },
   )
 }
 
@@ -560,22 +531,21 @@ test "a far-off face that tangles nothing gets just the warning" with scenarios 
     "face,wrinkles,gray_hair\na,0,0\nb,1,0\nc,0,1\nd,1,1\ne,20,20\n",
     "feature,guess\nwrinkles,1\ngray_hair,1\n",
     "--trials 4 --max-showings 2",
-    """
-      Trials                   4
-      Sessions                 1
-      Different pairs          2
-      Faces used               4 of 5
-      Most showings of a face  2
-      D-efficiency             at least 99.9%
-
-      Feature    Guess  Standard error
-      wrinkles       1             1.3
-      gray_hair      1             1.3
-
-      Warning: face "e" is far from the others in "wrinkles" and "gray_hair", and is in 0 of 4 trials.
-      Check for a typing slip or a code for a missing value.
-
-      """,
+    Summary {
+      trials: 4,
+      different_pairs: 2,
+      faces_used: "4 of 5",
+      most_showings: 2,
+      effects: [
+        Effect("wrinkles", guess: "1", error: "1.3"),
+        Effect("gray_hair", guess: "1", error: "1.3"),
+      ],
+      warnings: [
+        far_off_warning([
+          `Warning: face "e" is far from the others in "wrinkles" and "gray_hair", and is in 0 of 4 trials.`,
+        ]),
+      ],
+    },
   )
 }
 
@@ -622,8 +592,9 @@ test "just the far-off faces are named, with their trials in the saved lists" (
       )
     }
 
-    expect outcome.lines.filter(line => line.starts_with("Warning: face")) == expected
-    expect outcome.lines.count(line => line == far_off_advice) == min(expected.size, 1)
+    lines = outcome.printed.lines().map(line => copy line)
+    expect lines.filter(line => line.starts_with("Warning: face")) == expected
+    expect lines.count(line => line == far_off_advice) == min(expected.size, 1)
   })
 }
 
@@ -639,7 +610,7 @@ fn saved_sessions() -> List<List<Pair>> {
   for row in saved_rows()[1..] {
     if row[1] == "1" { sessions.push([]) }
     expect row[0] == "{sessions.size}"
-    sessions[sessions.size - 1].push(Pair { left: face_at(row[2]), right: face_at(row[3]) })
+    sessions[sessions.size - 1].push(pair_in(row))
   }
 
   sessions
@@ -659,7 +630,7 @@ test "the saved lists keep the session rules, the limits and balanced sides" (
     expect saved_sessions().map(pairs => pairs.size) == [4, 4, 3]
     expect saved_sessions().all(pairs => is_fair_session(pairs, rules))
     expect_balanced_sides(outcome.pairs, 12)
-    expect outcome.opening is none
+    expect outcome.figure("Opening pair") is none
   })
 }
 
@@ -771,38 +742,19 @@ test "the guesses are blamed only if they leave no design without the rules" wit
 }
 
 test "the figures are those of the best design within the session rules" with scenarios {
-  (faces, options, counts, error) = each(
-    ("a,0,\nb,1,\nc,3,\nd,7,", "--trials 3 --unique-pairs", [3, 1, 3, 4, 4, 3], " 0.199"),
-    (
-      "a,0,\nb,1,\nc,3,\nd,7,",
-      "--trials 4 --sessions 2 --unique-pairs",
-      [4, 2, 2, 3, 4, 4],
-      "0.1534",
-    ),
-    (
-      "a,0,10\nb,1,\nc,2,\nd,4,\ne,7,\nf,11,10",
-      "--trials 5 --sessions 2 --max-per-session 1",
-      [5, 2, 3, 6, 6, 2],
-      "0.1122",
-    ),
-    ("a,0,\nb,1,\nc,3,\nd,7,", "--trials 6 --sessions 2 --gap 1", [6, 2, 2, 4, 4, 4], "  0.14"),
+  (four, six) = ("a,0,\nb,1,\nc,3,\nd,7,", "a,0,10\nb,1,\nc,2,\nd,4,\ne,7,\nf,11,10")
+  (faces, trials, sessions, rule, different_pairs, faces_used, most_showings, error) = each(
+    (four, 3, 1, "--unique-pairs", 3, "4 of 4", 3, "0.199"),
+    (four, 4, 2, "--unique-pairs", 2, "3 of 4", 4, "0.1534"),
+    (six, 5, 2, "--max-per-session 1", 3, "6 of 6", 2, "0.1122"),
+    (four, 6, 2, "--gap 1", 2, "4 of 4", 4, "0.14"),
   )
+  effects: List<Effect> = [Effect("wrinkles", guess: "0", error)]
   expect_summary(
     "face,wrinkles,max_showings\n{faces}\n",
     "feature,guess\nwrinkles,0\n",
-    options,
-    """
-      Trials                   {counts[0]}
-      Sessions                 {counts[1]}
-      Different pairs          {counts[2]}
-      Faces used               {counts[3]} of {counts[4]}
-      Most showings of a face  {counts[5]}
-      D-efficiency             at least 99.9%
-
-      Feature   Guess  Standard error
-      wrinkles      0          {error}
-
-      """,
+    "--trials {trials} --sessions {sessions} {rule}",
+    Summary { trials, sessions, different_pairs, faces_used, most_showings, effects },
   )
 }
 
@@ -811,19 +763,17 @@ test "so they are with all three rules and a showing limit" with scenarios {
     "face,wrinkles,gray_hair\na,4,3\nb,3,2\nc,3,1\nd,0,3\ne,1,4\nf,3,4\n",
     "feature,guess\nwrinkles,0.5\ngray_hair,0.25\n",
     "--trials 6 --sessions 2 --unique-pairs --max-per-session 2 --gap 1 --max-showings 3",
-    """
-      Trials                   6
-      Sessions                 2
-      Different pairs          4
-      Faces used               5 of 6
-      Most showings of a face  3
-      D-efficiency             at least 99.9%
-
-      Feature    Guess  Standard error
-      wrinkles     0.5          0.4285
-      gray_hair   0.25          0.4267
-
-      """,
+    Summary {
+      trials: 6,
+      sessions: 2,
+      different_pairs: 4,
+      faces_used: "5 of 6",
+      most_showings: 3,
+      effects: [
+        Effect("wrinkles", guess: "0.5", error: "0.4285"),
+        Effect("gray_hair", guess: "0.25", error: "0.4267"),
+      ],
+    },
   )
 }
 
@@ -838,10 +788,6 @@ fn with_example(scene: fn()) {
   })
 }
 
-fn printed_percent(options: Str) -> F64 {
-  last_number(design(options).stdout.lines()[5].trim_suffix("%"))
-}
-
 test "the example is reported as 97% or better under typical session rules" with scenarios {
   set_time_limit(120s)
   options = each(
@@ -849,7 +795,7 @@ test "the example is reported as 97% or better under typical session rules" with
     "--trials 120 --sessions 4 --max-showings 12 --unique-pairs --gap 2",
     "--trials 48 --sessions 4 --max-per-session 1",
   )
-  with_example(() => { expect printed_percent(options) >= 97.0 })
+  with_example(() => { expect printed_percent(design(options).stdout) >= 97.0 })
 }
 
 test "within the rules, each session has its own order, and the seed decides it" with scenarios {
@@ -869,82 +815,56 @@ test "within the rules, each session has its own order, and the seed decides it"
 const four_faces = "face,wrinkles\na,0\nb,1\nc,3\nd,8\n"
 
 test "an easy start is named in the summary, and its figures show what it costs" with scenarios {
-  (faces, guess, options, counts, pair, efficiency, error) = each(
-    (
-      four_faces,
-      "  1",
-      "--trials 4 --sessions 2",
-      [4, 2, 2, 4, 4, 2],
-      `"d" and "a"`,
-      "52.5",
-      " 1.064",
-    ),
-    (
-      four_faces,
-      "0.5",
-      "--trials 3 --sessions 3",
-      [3, 3, 1, 2, 4, 3],
-      `"d" and "a"`,
-      "64.4",
-      " 0.543",
-    ),
-    (
-      four_faces,
-      "  1",
-      "--trials 3 --unique-pairs",
-      [3, 1, 3, 4, 4, 2],
-      `"d" and "a"`,
-      "82.8",
-      " 1.086",
-    ),
-    (
-      "face,wrinkles\na,4\nb,12\nc,0\nd,6\ne,12\nf,0\n",
-      "  1",
-      "--trials 5 --sessions 2",
-      [5, 2, 2, 4, 6, 3],
-      `"b" and "c"`,
-      "60.0",
-      "0.8903",
-    ),
-  )
+  (guess, trials, sessions, rule, different_pairs, faces_used, most_showings, percent, error) =
+    each(
+      ("1", 4, 2, "", 2, "4 of 4", 2, "52.5", "1.064"),
+      ("0.5", 3, 3, "", 1, "2 of 4", 3, "64.4", "0.543"),
+      ("1", 3, 1, "--unique-pairs", 3, "4 of 4", 2, "82.8", "1.086"),
+    )
   expect_summary(
-    faces,
+    four_faces,
     "feature,guess\nwrinkles,{guess}\n",
-    "{options} --easy-start",
-    """
-      Trials                   {counts[0]}
-      Sessions                 {counts[1]}
-      Opening pair             {pair}
-      Different pairs          {counts[2]}
-      Faces used               {counts[3]} of {counts[4]}
-      Most showings of a face  {counts[5]}
-      D-efficiency             at least {efficiency}%
+    "--trials {trials} --sessions {sessions} --easy-start {rule}",
+    Summary {
+      trials,
+      sessions,
+      opening_pair: `"d" and "a"`,
+      different_pairs,
+      faces_used,
+      most_showings,
+      percent,
+      effects: [Effect("wrinkles", guess, error)],
+    },
+  )
+}
 
-      Feature   Guess  Standard error
-      wrinkles    {guess}          {error}
-
-      """,
+test "a tie for the oldest or the youngest goes to the earlier face" with scenarios {
+  expect_summary(
+    "face,wrinkles\na,4\nb,12\nc,0\nd,6\ne,12\nf,0\n",
+    "feature,guess\nwrinkles,1\n",
+    "--trials 5 --sessions 2 --easy-start",
+    Summary {
+      trials: 5,
+      sessions: 2,
+      opening_pair: `"b" and "c"`,
+      different_pairs: 2,
+      faces_used: "4 of 6",
+      most_showings: 3,
+      percent: "60.0",
+      effects: [Effect("wrinkles", guess: "1", error: "0.8903")],
+    },
   )
 }
 
 test "without an easy start, the summary names no pair" with scenarios {
-  expect_summary(
-    four_faces,
-    "feature,guess\nwrinkles,1\n",
-    "--trials 4 --sessions 2",
-    """
-      Trials                   4
-      Sessions                 2
-      Different pairs          1
-      Faces used               2 of 4
-      Most showings of a face  4
-      D-efficiency             at least 99.9%
-
-      Feature   Guess  Standard error
-      wrinkles      1          0.7715
-
-      """,
-  )
+  expect_summary(four_faces, "feature,guess\nwrinkles,1\n", "--trials 4 --sessions 2", Summary {
+    trials: 4,
+    sessions: 2,
+    different_pairs: 1,
+    faces_used: "2 of 4",
+    most_showings: 4,
+    effects: [Effect("wrinkles", guess: "1", error: "0.7715")],
+  })
 }
 
 test "with a negative guess, the face with the lowest value looks oldest" with scenarios {
@@ -952,19 +872,16 @@ test "with a negative guess, the face with the lowest value looks oldest" with s
     "face,smoothness\na,2\nb,9\nc,0\nd,5\n",
     "feature,guess\nsmoothness,-0.5\n",
     "--trials 7 --sessions 3 --easy-start",
-    """
-      Trials                   7
-      Sessions                 3
-      Opening pair             "c" and "b"
-      Different pairs          2
-      Faces used               3 of 4
-      Most showings of a face  7
-      D-efficiency             at least 78.6%
-
-      Feature     Guess  Standard error
-      smoothness   -0.5          0.3219
-
-      """,
+    Summary {
+      trials: 7,
+      sessions: 3,
+      opening_pair: `"c" and "b"`,
+      different_pairs: 2,
+      faces_used: "3 of 4",
+      most_showings: 7,
+      percent: "78.6",
+      effects: [Effect("smoothness", guess: "-0.5", error: "0.3219")],
+    },
   )
 }
 
@@ -974,25 +891,19 @@ test "the openers measure one mix of the features, and other trials have to meas
     "face,wrinkles,gray_hair\na,5,0\nb,4,4\nc,0,5\nd,1,1\n",
     "feature,guess\nwrinkles,0.25\ngray_hair,0.2\n",
   )
-  expect_summary(
-    faces,
-    guesses,
-    "--trials 4 --sessions 2 --easy-start",
-    """
-      Trials                   4
-      Sessions                 2
-      Opening pair             "b" and "d"
-      Different pairs          2
-      Faces used               4 of 4
-      Most showings of a face  2
-      D-efficiency             at least 99.9%
+  expect_summary(faces, guesses, "--trials 4 --sessions 2 --easy-start", Summary {
+    trials: 4,
+    sessions: 2,
+    opening_pair: `"b" and "d"`,
+    different_pairs: 2,
+    faces_used: "4 of 4",
+    most_showings: 2,
+    effects: [
+      Effect("wrinkles", guess: "0.25", error: "0.3245"),
+      Effect("gray_hair", guess: "0.2", error: "0.3245"),
+    ],
+  })
 
-      Feature    Guess  Standard error
-      wrinkles    0.25          0.3245
-      gray_hair    0.2          0.3245
-
-      """,
-  )
   with_tool(() => {
     write_file("faces", faces)
     write_file("guesses", guesses)
@@ -1084,7 +995,7 @@ test "the pair that's named opens every saved session, within the rules and the 
   with_tool(() => {
     options = "--trials 11 --sessions 3 --seed {seed} --easy-start {options_for(rules)}"
     outcome = outcome_of(sample, limits, options)
-    expect outcome.opening == "Opening pair \"f{easy.left}\" and \"f{easy.right}\""
+    expect outcome.figure("Opening pair") == "\"f{easy.left}\" and \"f{easy.right}\""
     expect saved_sessions().all(pairs => pairs[0] == easy or pairs[0] == easy.flipped())
 
     expect_true_to_lists(outcome, sample, limits, 11)
@@ -1105,16 +1016,16 @@ test "an easy start's efficiency is measured against the best design without one
     outcome =
       outcome_of(sample, limits, "--trials {budget} --sessions 2 --seed {seed} --easy-start")
     ratio = sample.determinant(outcome.pairs) / sample.best_determinant(limits, budget)
-    expect outcome.efficiency <= ratio.pow(1.0 / F64(sample.guesses.size))
+    expect outcome.efficiency() <= ratio.pow(1.0 / F64(sample.guesses.size))
   })
 }
 
 test "the example opens with f05 and f03, on either side, at 97% or better" with scenarios {
   set_time_limit(120s)
   with_example(() => {
-    lines = design("--trials 120 --sessions 4 --easy-start").stdout.lines()
-    expect lines[2] == `Opening pair             "f05" and "f03"`
-    expect last_number(lines[6].trim_suffix("%")) >= 97.0
+    printed = design("--trials 120 --sessions 4 --easy-start").stdout
+    expect printed_figure(printed, "Opening pair") == `"f05" and "f03"`
+    expect printed_percent(printed) >= 97.0
     expect saved_rows().filter(row => row[1] == "1").map(row => row[2..].join(" ")).sorted()
       == ["f03 f05", "f03 f05", "f05 f03", "f05 f03"]
   })
@@ -1142,18 +1053,14 @@ test "each of ten volunteers can see every pair of seven faces, with a gap of 2"
     "face,wrinkles\na,0\nb,1\nc,2\nd,3\ne,4\nf,5\ng,6\n",
     "feature,guess\nwrinkles,0.5\n",
     "--trials 210 --sessions 10 --unique-pairs --gap 2",
-    """
-      Trials                   210
-      Sessions                 10
-      Different pairs          21
-      Faces used               7 of 7
-      Most showings of a face  60
-      D-efficiency             at least 99.9%
-
-      Feature   Guess  Standard error
-      wrinkles    0.5          0.0692
-
-      """,
+    Summary {
+      trials: 210,
+      sessions: 10,
+      different_pairs: 21,
+      faces_used: "7 of 7",
+      most_showings: 60,
+      effects: [Effect("wrinkles", guess: "0.5", error: "0.0692")],
+    },
   )
 }
 
@@ -1165,19 +1072,13 @@ test "a perfect design is reported as one, though a feature's only face has a lo
     "face,wrinkles,glasses,max_showings\na,0,0,\nb,1,0,\nc,0,1,4\n",
     "feature,guess\nwrinkles,1\nglasses,0\n",
     "--trials {budget}",
-    """
-      Trials                   {budget}
-      Sessions                 1
-      Different pairs          2
-      Faces used               3 of 3
-      Most showings of a face  {budget}
-      D-efficiency             at least 99.9%
-
-      Feature   Guess  Standard error
-      wrinkles      1         {error}
-      glasses       0               1
-
-      """,
+    Summary {
+      trials: budget,
+      different_pairs: 2,
+      faces_used: "3 of 3",
+      most_showings: budget,
+      effects: [Effect("wrinkles", guess: "1", error), Effect("glasses", guess: "0", error: "1")],
+    },
   )
 }
 
@@ -1198,28 +1099,18 @@ test "the example is reported as 97% or better if only its two limited faces hav
   with_tool(() => {
     write_file("faces", faces)
     write_file("guesses", example_guesses.utf8_lossy() + "glasses,0.3\n")
-    expect printed_percent("--trials 1200 --sessions 4") >= 97.0
+    expect printed_percent(design("--trials 1200 --sessions 4").stdout) >= 97.0
   })
 }
 
-fn expect_one_feature(feature: Str, guesses: Str, table: Str) {
-  expect_summary(
-    "face,{feature}\na,0\nb,1\n",
-    guesses,
-    "--trials 2",
-    """
-      Trials                   2
-      Sessions                 1
-      Different pairs          1
-      Faces used               2 of 2
-      Most showings of a face  2
-      D-efficiency             at least 99.9%
-
-      Feature  Guess  Standard error
-      {table}
-
-      """,
-  )
+fn expect_one_feature(feature: Str, guesses: Str) {
+  expect_summary("face,{feature}\na,0\nb,1\n", guesses, "--trials 2", Summary {
+    trials: 2,
+    different_pairs: 1,
+    faces_used: "2 of 2",
+    most_showings: 2,
+    effects: [Effect(feature, guess: "1", error: "1.595")],
+  })
 }
 
 test "extra columns in the guesses are ignored, whatever their headings" with scenarios {
@@ -1229,17 +1120,12 @@ test "extra columns in the guesses are ignored, whatever their headings" with sc
       "","feature","guess","note","note",""
       "1","x",1,"from the pilot","rough","check"
       """,
-    "x            1           1.595",
   )
 }
 
 test "a feature is found however it's composed, and printed as the faces spell it" with scenarios {
   (in_faces, in_guesses) = each(("ひげ", "ひけ\u{3099}"), ("ひけ\u{3099}", "ひげ"))
-  expect_one_feature(
-    in_faces,
-    "feature,guess\n{in_guesses},1\n",
-    "{in_faces}         1           1.595",
-  )
+  expect_one_feature(in_faces, "feature,guess\n{in_guesses},1\n")
 }
 
 test "a column that's needed can't come twice, however it's composed" with scenarios {
@@ -1263,29 +1149,21 @@ test "a column that's needed can't come twice, however it's composed" with scena
 }
 
 test "a value with decimals is far off only beyond exactly 10 usual distances" with scenarios {
-  (last, warning) = each(
-    ("1.5", ""),
-    (
-      "1.5000000001",
-      "\nWarning: face \"d\" is far from the others in \"wrinkles\", and is in 10 of 10 trials.\n"
-        + "{far_off_advice}\n",
-    ),
-  )
+  (last, is_far) = each(("1.5", false), ("1.5000000001", true))
+  warning = far_off_warning([
+    `Warning: face "d" is far from the others in "wrinkles", and is in 10 of 10 trials.`,
+  ])
   expect_summary(
     "face,wrinkles\na,0.4\nb,0.5\nc,0.6\nd,{last}\n",
     "feature,guess\nwrinkles,0\n",
     "--trials 10",
-    """
-      Trials                   10
-      Sessions                 1
-      Different pairs          1
-      Faces used               2 of 4
-      Most showings of a face  10
-      D-efficiency             at least 99.9%
-
-      Feature   Guess  Standard error
-      wrinkles      0           0.575
-      {warning}
-      """,
+    Summary {
+      trials: 10,
+      different_pairs: 1,
+      faces_used: "2 of 4",
+      most_showings: 10,
+      effects: [Effect("wrinkles", guess: "0", error: "0.575")],
+      warnings: if is_far { [warning] } else { [] },
+    },
   )
 }

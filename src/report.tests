@@ -26,8 +26,8 @@ test "the summary never rounds the efficiency up, nor down by more than a tenth"
   }
 
   tenths = 1000 * Int(part) / 65536
-  expect summary(catalog, [0.0], request, plan).lines()[5]
-    == "D-efficiency             at least {tenths / 10}.{tenths % 10}%"
+  expect summary(catalog, [0.0], request, plan)
+    .contains("\nD-efficiency             at least {tenths / 10}.{tenths % 10}%\n")
 }
 
 type Power = Int where 3 <= it <= 12
