@@ -28,8 +28,11 @@ test "bad input exits with 2, and a failed save with 3" with scenarios {
       stderr: "facepairs: faces: there's no column named \"feature\"\n",
     }
 
-    expect run_command("faces guesses --trials 4 -o ./guesses")
-      == CommandResult { exit_code: 2, stderr: "facepairs: --out would overwrite guesses\n" }
+    for out in ["-o ./guesses", "--out guesses"] {
+      expect run_command("faces guesses --trials 4 {out}")
+        == CommandResult { exit_code: 2, stderr: "facepairs: --out would overwrite guesses\n" }
+    }
+
     for options in ["", "--trials 0", "--trials 4 --sessions 5", "--trials 4 --max-showings 0"] {
       expect run_with(options).exit_code == 2
     }

@@ -26,6 +26,7 @@ test "an easy start is named in the summary, and its figures show what it costs"
       ("1", 4, 2, "", 2, "4 of 4", 2, "52.5", "1.064"),
       ("0.5", 3, 3, "", 1, "2 of 4", 3, "64.4", "0.543"),
       ("1", 3, 1, "--unique-pairs", 3, "4 of 4", 2, "82.8", "1.086"),
+      ("0.5", 4, 2, "--gap 1", 2, "4 of 4", 2, "70.0", "0.5107"),
     )
   expect_summary(
     four_faces,
@@ -187,6 +188,12 @@ test "if an easy start is why there's no design, it's named, and the earlier lis
       1,
       "--trials 4 --sessions 3",
       "--easy-start shows \"a\" in each of the 3 sessions, but its showing limit is 2.",
+    ),
+    (
+      "youngest,0,2\nb,1,\nc,3,",
+      1,
+      "--trials 4 --sessions 3",
+      "--easy-start shows \"youngest\" in each of the 3 sessions, but its showing limit is 2.",
     ),
     // The opener leaves b with no partner.
     ("a,0,1\nb,1,\nc,3,1", 1, "--trials 2", none_within_limits),

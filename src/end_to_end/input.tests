@@ -62,3 +62,23 @@ test "a column that's needed can't come twice, however it's composed" with scena
       == CommandResult { exit_code: 2, stderr: "facepairs: {message}\n" }
   })
 }
+
+test "a spreadsheet's spaces, empty rows and order of columns make no difference" with scenarios {
+  expect_summary(
+    "\u{feff}face,しわ,白髪\r\n顔1,0,0\r\n顔2, 1 ,0\r\n顔3,0,2\r\n顔4,1,2\r\n,,\r\n",
+    "guess,feature\r\n0,白髪\r\n0,しわ\r\n",
+    "--trials 3 --sessions 2 --gap 0",
+    Summary {
+      trials: 3,
+      sessions: 2,
+      different_pairs: 2,
+      faces_used: "4 of 4",
+      most_showings: 2,
+      percent: "94.2",
+      effects: [
+        Effect("しわ", guess: "0", error: "1.225"),
+        Effect("白髪", guess: "0", error: "0.6124"),
+      ],
+    },
+  )
+}

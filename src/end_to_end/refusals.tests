@@ -22,6 +22,21 @@ test "features that can't be told apart are named, and the earlier lists stay" w
   })
 }
 
+test "a feature that lies between two that go together isn't named" with scenarios {
+  with_tool(() => {
+    write_file(
+      "faces",
+      "face,wrinkles,jaw_mm,gray_hair\na,0,120,1\nb,1,118,3\nc,2,125,5\nd,4,121,9\n",
+    )
+    write_file("guesses", "feature,guess\nwrinkles,1\njaw_mm,0\ngray_hair,0.5\n")
+    expect run_with("--trials 20") == refused("""
+      these faces can't measure every feature.
+        "wrinkles" and "gray_hair" can't be told apart: each follows from the other.
+      Add faces that vary each feature by itself, or leave out the last feature on each line.
+      """)
+  })
+}
+
 test "every group is named, however many there are" with scenarios {
   // Ten features that can be told apart, and then each again in another unit.
   plain = Sample.random(25, 10, 1)
@@ -109,5 +124,14 @@ test "other refusals say what to change" with scenarios {
     )
 
     expect read_file("lists") == "earlier lists"
+  })
+}
+
+test "a face with no limit can't fill the budget by itself" with scenarios {
+  with_tool(() => {
+    write_file("faces", "face,wrinkles,max_showings\na,0,\nb,1,2\nc,3,1\n")
+    write_file("guesses", "feature,guess\nwrinkles,1\n")
+    expect run_with("--trials 4")
+      == refused("the budget is 4 trials, but the showing limits allow at most 3.")
   })
 }

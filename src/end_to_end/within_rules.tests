@@ -201,3 +201,13 @@ test "the guesses are blamed only if they leave no design without the rules" wit
     expect run_with("--trials 2").stderr.contains("the guesses make the answers so certain")
   })
 }
+
+test "a huge guess is blamed, and not a rule that's easy to keep" with scenarios {
+  with_tool(() => {
+    write_file("guesses", "feature,guess\nしわ,9000\ngray,0\n")
+    expect run_with("--trials 4 --max-per-session 2") == refused(
+      "the guesses make the answers so certain that some effect can't be measured. "
+        + "Check that each is in log odds per unit of its feature."
+    )
+  })
+}
