@@ -57,7 +57,7 @@ test "a budget above the cap is a mistake in the input, however large it is" wit
   })
 }
 
-// test/cap.sh makes a design of this size.
+// test/largest_budget.sh makes a design of this size.
 test "the cap itself is allowed, and showing limits have no cap" with scenarios {
   with_tool(() => {
     expect run_with("--trials 1000000 --max-showings 3")

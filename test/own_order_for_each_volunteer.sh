@@ -1,19 +1,18 @@
 #!/bin/sh
 # Runs the built program, $PROGRAM, on the example with many volunteers who each see every face
-# 5 times.
+# 5 times, and checks that they get a good design in different orders.
 set -e
+. "$(dirname "$0")"/helpers.sh
 
-cp "$(dirname "$0")"/../example/guesses.csv .
-cut -d, -f1-4 "$(dirname "$0")"/../example/faces.csv > faces.csv
+copy_example
 
 # check SESSIONS OPTIONS...
 check() {
   count=$1
   shift
-  echo "$count sessions, $*"
-  "$PROGRAM" faces.csv guesses.csv --unique-pairs --gap 2 --max-per-session 5 \
-    --trials $((60 * count)) --sessions "$count" "$@" --out lists.csv > summary
-  grep -q 'D-efficiency *at least 9[7-9]' summary || { cat summary; exit 1; }
+  design unlimited.csv --unique-pairs --gap 2 --max-per-session 5 \
+    --trials $((60 * count)) --sessions "$count" "$@"
+  expect_efficiency 97
 
   # Each session has its own order, and many pairs get to be first.
   awk -F, -v count="$count" '

@@ -1,22 +1,15 @@
 #!/bin/sh
-# Runs the built program, $PROGRAM, on many sessions with a gap, and compares their two halves.
+# Runs the built program, $PROGRAM, on the example with a gap, and compares the sessions' halves.
 set -e
+. "$(dirname "$0")"/helpers.sh
 
-cp "$(dirname "$0")"/../example/*.csv .
-cut -d, -f1-4 faces.csv > unlimited.csv
-
-# design FACES OPTIONS...
-design() {
-  echo "$*"
-  "$PROGRAM" "$@" guesses.csv --out lists.csv > summary
-}
+copy_example
 
 # Of 100 sessions of 40 trials, a pair that's in them all is in 30 to 70 first halves.
 expect_even_pairs() {
-  grep -q 'D-efficiency *at least 9[7-9]' summary || { cat summary; exit 1; }
-  opener=$(sed -n 's/^Opening pair *"\(.*\)" and "\(.*\)"$/\1 \2/p' summary)
-  awk -F, -v opener="$opener" '
-    NR > 1 && $3 " " $4 != opener && $4 " " $3 != opener {
+  expect_efficiency 97
+  awk -F, -v opener="$(opening_pair)" '
+    NR > 1 && $3 "," $4 != opener && $4 "," $3 != opener {
       pair = $3 < $4 ? $3 " " $4 : $4 " " $3
       sessions[pair]++
       early[pair] += $2 <= 20
@@ -38,3 +31,8 @@ done
 
 design unlimited.csv --trials 4000 --sessions 100 --unique-pairs --gap 3 --easy-start
 expect_even_pairs
+
+design faces.csv --trials 4000 --sessions 100 --gap 5
+expect_no_lean
+design unlimited.csv --trials 4000 --sessions 100 --unique-pairs --gap 5 --easy-start
+expect_no_lean

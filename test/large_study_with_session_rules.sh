@@ -1,26 +1,16 @@
 #!/bin/sh
 # Runs the built program, $PROGRAM, on large studies with session rules, and checks their lists.
 set -e
+. "$(dirname "$0")"/helpers.sh
 
-awk 'BEGIN {
-  srand(1)
-  printf "face"
-  for (j = 1; j <= 5; j++) printf ",x%d", j
-  for (i = 1; i <= 300; i++) {
-    printf "\nf%d", i
-    for (j = 1; j <= 5; j++) printf ",%.3f", 4 * rand()
-  }
-  print ""
-}' > faces.csv
-awk 'BEGIN { print "feature,guess"; for (j = 1; j <= 5; j++) print "x" j "," (j - 2) / 4 }' \
-  > guesses.csv
+draw_study 1 300 -0.25 0 0.25 0.5 0.75
 
 # check TRIALS SESSIONS MAX_SHOWINGS MAX_PER_SESSION GAP [--easy-start], always with --unique-pairs
 check() {
-  "$PROGRAM" faces.csv guesses.csv --out lists.csv --trials "$1" --sessions "$2" \
-    --max-showings "$3" --unique-pairs --max-per-session "$4" --gap "$5" $6 > summary
-  grep -q 'D-efficiency *at least 9[5-9]' summary || { cat summary; exit 1; }
-  opener=$(sed -n 's/^Opening pair *"\(.*\)" and "\(.*\)"$/\1,\2/p' summary)
+  design faces.csv --trials "$1" --sessions "$2" --max-showings "$3" \
+    --unique-pairs --max-per-session "$4" --gap "$5" $6
+  expect_efficiency 95
+  opener=$(opening_pair)
   test "${opener:+--easy-start}" = "$6"
   awk -F, -v budget="$1" -v count="$2" -v limit="$3" -v most="$4" -v gap="$5" -v opener="$opener" '
     function fail(why) { print "line " NR ": " why; exit 1 }
