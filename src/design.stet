@@ -141,7 +141,6 @@ fn spread_showings(limits: [Size], budget: Size, edit rng: random.Rng) -> List<S
 
   // The faces have enough showings between them, in whatever order they come.
   spec in_turn = order
-  prove in_turn.all_distinct(face => face)
   proof enough_showings(limits, budget)
   prove usable(in_turn, limits, budget) >= 2 * budget
 

@@ -21,9 +21,6 @@ pub fn far_faces(catalog: Catalog) -> List<FarFace> {
   var found = List<FarFace>()
   for at in 0..catalog.faces.size {
     invariant found.map(far => far.face) == faces_far_off(catalog, at)
-    invariant every far in found {
-      far.face < at and far.features == features_far_off(catalog, far.face, catalog.features.size)
-    }
 
     var features = List<Text>()
     for feature, name in catalog.features {

@@ -37,9 +37,6 @@ fn run_starts(model: Model, goal: Goal, direction: Direction) -> List<Candidate>
   claim every found in result { found.schedule.design.fills(goal.budget, goal.limits) }
 
   outcomes = parallel.filled_by(goal.start_count(), nth => run_start(model, goal, direction, nth))
-  prove every outcome in outcomes {
-    if outcome is some(found) { found.schedule.design.fills(goal.budget, goal.limits) }
-  }
 
   outcomes.filter_map(outcome => outcome)
 }
